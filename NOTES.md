@@ -1,0 +1,18 @@
+# Notes
+
+## Open questions
+- **Is a straight line between points the "monotone interpolation" that's meant?** It's what the package does, because it stays monotone under rounding and its two directions are one curve. A monotone cubic would be closer on a coarse table, so a coarse table needs more points instead.
+- **Should the line temperature have to be inside the table too?** For now only the pressure has to be, since only the pressure is looked up. A discharge line is often hotter than any saturation temperature, and its superheat needs no extrapolation.
+
+## Rules that must always hold
+1. Every table rises strictly in both pressure and temperature after rounding, so a lookup has one answer.
+2. Data that can't make such a table is refused, with every offending point named. No other data is refused.
+3. An input outside the table is reported as out of range, and is never extrapolated. An input inside it always gets a value.
+4. A higher pressure never gives a lower temperature, and a higher temperature never gives a lower pressure.
+5. Looking up a temperature and then its pressure lands within one table step of the start.
+6. Superheat is the line temperature less the saturation temperature, and subcooling is the reverse.
+7. A lookup never allocates, frees, panics or hangs, so it's safe in a meter's loop.
+
+## Other rules
+- -0 and 0 are the same number, so two neighbors that round to them are refused.
+- A point that doesn't fit in half precision is named for that alone, and isn't compared with its neighbors.

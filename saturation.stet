@@ -1,0 +1,3 @@
+// Half-precision pressure–temperature tables for a refrigerant's saturation curve.
+
+pub module
