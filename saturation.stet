@@ -1,3 +1,57 @@
 // Half-precision pressure–temperature tables for a refrigerant's saturation curve.
+//
+// A table has no units of its own. Its inputs and answers are in the units of its points.
 
 pub module
+
+import half { F16 }
+import ./column { is_column }
+import ./refusal { find_flaws, survives_rounding }
+
+pub type Refusal = refusal.Refusal
+pub type Flaw = refusal.Flaw
+pub type Entry = refusal.Entry
+pub type Quantity = refusal.Quantity
+
+pub data Point { pressure: F32, temperature: F32 }
+
+// A table takes four bytes for each point.
+pub type Table { pressures: List<F16>, temperatures: List<F16> }
+  claim @pressures.size == @temperatures.size
+  claim is_column(@pressures) and is_column(@temperatures)
+
+// Rounds each point to the nearest half-precision numbers. The points go from coldest to hottest.
+pub fn Table.new(points: [Point]) -> Table fails Refusal {
+  claim succeeds
+    == (points.size >= 2
+      and survives_rounding(points.map(point => point.pressure))
+      and survives_rounding(points.map(point => point.temperature)))
+  claim if succeeds {
+    result.size() == points.size and every i, point in points {
+      result.point(i).pressure == F16.from_f32(point.pressure).to_f32()
+        and result.point(i).temperature == F16.from_f32(point.temperature).to_f32()
+    }
+  }
+
+  if points.size < 2 { fail :too_few_points(points.size) }
+
+  pressures = points.map(point => point.pressure)
+  temperatures = points.map(point => point.temperature)
+  flaws = find_flaws(:pressure, pressures) + find_flaws(:temperature, temperatures)
+  if not flaws.is_empty() { fail :flawed(flaws) }
+
+  Table {
+    pressures: pressures.map(value => F16.from_f32(value)),
+    temperatures: temperatures.map(value => F16.from_f32(value)),
+  }
+}
+
+// The number of points, which is at least 2.
+pub fn Table.size(self) -> Int { @pressures.size }
+
+// Returns a point as the table holds it, after rounding. The first and last are the table's range.
+pub fn Table.point(self, index: Int) -> Point {
+  require 0 <= index < @size()
+
+  Point { pressure: @pressures[index].to_f32(), temperature: @temperatures[index].to_f32() }
+}

@@ -1,0 +1,131 @@
+// Finds the points that keep data from becoming a table, and words the refusal.
+
+import half { F16 }
+import ./column { fits, rounded }
+
+pub type Quantity = pressure | temperature
+
+// A value as it was supplied, and its point's position in the data, counting from 0.
+pub data Entry { index: Int, value: F32 }
+
+pub type Flaw =
+  // It's a NaN, or is too large for half precision.
+  | does_not_fit(Quantity, Entry)
+  // These neighbors didn't rise even before rounding.
+  | not_rising(Quantity, Entry, Entry)
+  // These neighbors rise, but round to the same number.
+  | merged(Quantity, Entry, Entry)
+
+// The flaws in the pressures come first, and each quantity's are in the order of the points.
+pub type Refusal = too_few_points(Int) | flawed(List<Flaw>)
+
+// Returns all that keeps `values` from rising strictly in half precision.
+pub fn find_flaws(quantity: Quantity, values: [F32]) -> List<Flaw> {
+  claim result.is_empty() == survives_rounding(values)
+  claim every flaw in result { is_true_of(flaw, quantity, values) }
+  claim every i in 0..values.size {
+    is_sound_at(values, i) or any flaw in result { blamed(flaw) == i }
+  }
+
+  var flaws = List<Flaw>()
+  for index in 0..values.size {
+    invariant flaws.is_empty() == every i in 0..index { is_sound_at(values, i) }
+    invariant every flaw in flaws { is_true_of(flaw, quantity, values) }
+    invariant every i in 0..index {
+      is_sound_at(values, i) or any flaw in flaws { blamed(flaw) == i }
+    }
+
+    if flaw_at(quantity, values, index) is some(flaw) { flaws.push(flaw) }
+  }
+
+  flaws
+}
+
+// Judges one value, and the step up to it from the one before.
+fn flaw_at(quantity: Quantity, values: [F32], index: Int) -> Flaw? {
+  require 0 <= index < values.size
+
+  claim (result is none) == is_sound_at(values, index)
+  claim if result is some(flaw) { blamed(flaw) == index and is_true_of(flaw, quantity, values) }
+
+  entry = Entry { index, value: values[index] }
+  if not fits(entry.value) { return :does_not_fit(quantity, entry) }
+  if index == 0 { return none }
+
+  before = Entry { index: index - 1, value: values[index - 1] }
+  if not fits(before.value) or rounded(before.value) < rounded(entry.value) { return none }
+  if before.value < entry.value {
+    :merged(quantity, before, entry)
+  } else {
+    :not_rising(quantity, before, entry)
+  }
+}
+
+Flaw is Shown {
+  fn text(self) -> Text {
+    match self {
+      :does_not_fit(quantity, entry) =>
+        "the {quantity} of point {entry.index} ({entry.value}) doesn't fit in half precision"
+      :not_rising(quantity, a, b) => "{name_pair(quantity, a, b)} don't rise"
+      :merged(quantity, a, b) => "{name_pair(quantity, a, b)} both round to {rounded(b.value)}"
+    }
+  }
+}
+
+fn name_pair(quantity: Quantity, a: Entry, b: Entry) -> Text {
+  "the {quantity}s of points {a.index} and {b.index} ({a.value} and {b.value})"
+}
+
+Refusal is Shown {
+  fn text(self) -> Text {
+    match self {
+      :too_few_points(count) => "a table needs at least 2 points, but got {count}"
+      :flawed(flaws) => flaws.map(flaw => "{flaw}").join("; ")
+    }
+  }
+}
+
+// The claims above use these definitions, which share nothing with the code that they check.
+
+spec fn as_half(value: F32) -> F32 { F16.from_f32(value).to_f32() }
+
+spec fn is_in_reach(value: F32) -> Bool { -65_504.0 <= as_half(value) <= 65_504.0 }
+
+pub spec fn survives_rounding(values: [F32]) -> Bool {
+  (every value in values { is_in_reach(value) })
+    and every i in 1..values.size { as_half(values[i - 1]) < as_half(values[i]) }
+}
+
+spec fn is_sound_at(values: [F32], i: Int) -> Bool {
+  0 <= i < values.size
+    and is_in_reach(values[i])
+    and (i == 0 or not is_in_reach(values[i - 1]) or as_half(values[i - 1]) < as_half(values[i]))
+}
+
+// The position of the last point that a flaw names.
+spec fn blamed(flaw: Flaw) -> Int {
+  match flaw {
+    :does_not_fit(_, entry) | :not_rising(_, _, entry) | :merged(_, _, entry) => entry.index
+  }
+}
+
+spec fn is_true_of(flaw: Flaw, quantity: Quantity, values: [F32]) -> Bool {
+  match flaw {
+    :does_not_fit(named, entry) =>
+      named == quantity and is_from(entry, values) and not is_in_reach(entry.value)
+    :not_rising(named, a, b) =>
+      named == quantity and is_bad_step(a, b, values) and not (a.value < b.value)
+    :merged(named, a, b) => named == quantity and is_bad_step(a, b, values) and a.value < b.value
+  }
+}
+
+spec fn is_bad_step(a: Entry, b: Entry, values: [F32]) -> Bool {
+  is_from(a, values)
+    and is_from(b, values)
+    and b.index == a.index + 1
+    and as_half(a.value) >= as_half(b.value)
+}
+
+spec fn is_from(entry: Entry, values: [F32]) -> Bool {
+  0 <= entry.index < values.size and identical(entry.value, values[entry.index])
+}

@@ -1,0 +1,23 @@
+import half { F16 }
+import saturation { Point }
+
+// Each pair is a pressure and a temperature.
+pub fn points_of(pairs: [(F32, F32)]) -> List<Point> {
+  pairs.map(((pressure, temperature)) => Point { pressure, temperature })
+}
+
+// The bit pattern of 65,504, which is also how many positive half-precision numbers there are.
+pub const top_rank = 0x7bff
+
+// Counts half-precision numbers from zero, in either direction.
+pub fn half_at(rank: Int) -> F32 {
+  magnitude = F16.from_bits(u16(rank.abs())).to_f32()
+  if rank < 0 { -magnitude } else { magnitude }
+}
+
+// The points of the largest possible table, which has every half-precision number.
+pub fn every_half() -> List<Point> {
+  List.filled_by(2 * top_rank + 1, i => {
+    Point { pressure: half_at(i - top_rank), temperature: half_at(i - top_rank) }
+  })
+}
