@@ -1,6 +1,7 @@
 // A column is one quantity of a table: half-precision numbers that rise strictly.
 
 import half { F16 }
+import ./answer { Answer }
 
 pub const largest_half: F32 = 65_504.0
 
@@ -15,4 +16,68 @@ pub spec fn is_column(entries: [F16]) -> Bool {
   entries.size >= 2
     and (every entry in entries { -65_504.0 <= entry.to_f32() <= 65_504.0 })
     and every i in 1..entries.size { entries[i - 1].to_f32() < entries[i].to_f32() }
+}
+
+pub proof fn rises_throughout(entries: [F16]) {
+  require every i in 1..entries.size { entries[i - 1].to_f32() < entries[i].to_f32() }
+
+  claim every j in 0..entries.size {
+    every i in 0..j { entries[i].to_f32() < entries[j].to_f32() }
+  }
+
+  if entries.size > 1 { rises_throughout(entries[..entries.size - 1]) }
+}
+
+// The flag is right, and a value is on the same side of each point as `x` is. So it's exact at a
+// point, and between two points it stays between their partners.
+pub spec fn is_read_from(from: [F16], to: [F16], x: F32, answer: Answer) -> Bool {
+  from.size == to.size and from.size > 0 and match answer {
+    :not_a_number => x.is_nan()
+    :below_range => x < from[0].to_f32()
+    :above_range => x > from[from.size - 1].to_f32()
+    :in_range(y) => from[0].to_f32() <= x <= from[from.size - 1].to_f32()
+      and every i in 0..from.size {
+        (x < from[i].to_f32() or y >= to[i].to_f32())
+          and (x > from[i].to_f32() or y <= to[i].to_f32())
+      }
+  }
+}
+
+// Finds where `x` lies in one column, and returns the number at that place in the other.
+pub fn look_up(from: [F16], to: [F16], x: F32) -> Answer {
+  proved require from.size == to.size and is_column(from) and is_column(to)
+
+  claim is_read_from(from, to, x, result)
+
+  proof rises_throughout(from)
+  proof rises_throughout(to)
+
+  last = from.size - 1
+  if x.is_nan() { return :not_a_number }
+  if x < from[0].to_f32() { return :below_range }
+  if x > from[last].to_f32() { return :above_range }
+
+  // An entry starts the step above it, which gives its partner exactly. The last entry has no step.
+  if x == from[last].to_f32() { return :in_range(to[last].to_f32()) }
+
+  // Converting each entry is as fast as searching the bit patterns, which needs `x` rounded first.
+  step = from[1..last].partition_point(entry => entry.to_f32() <= x)
+  (x0, x1) = (from[step].to_f32(), from[step + 1].to_f32())
+  :in_range(interpolate(x0, x1, to[step].to_f32(), to[step + 1].to_f32(), x))
+}
+
+// Follows the straight line from (x0, y0) to (x1, y1).
+fn interpolate(x0: F32, x1: F32, y0: F32, y1: F32, x: F32) -> F32 {
+  proved require -65_504.0 <= x0 <= x < x1 <= 65_504.0 and -65_504.0 <= y0 < y1 <= 65_504.0
+
+  claim y0 <= result <= y1
+  claim if x == x0 { result == y0 }
+
+  // `x` appears once, so no rounding here can reverse the order of two inputs. That isn't true of
+  // the usual (1 - t) * y0 + t * y1.
+  y = y0 + (x - x0) / (x1 - x0) * (y1 - y0)
+
+  // If y1 - y0 was rounded up, `y` can pass y1, and the curve would then fall as the next step
+  // began.
+  min(y, y1)
 }

@@ -5,9 +5,11 @@
 pub module
 
 import half { F16 }
-import ./column { is_column }
+import ./answer
+import ./column { is_column, is_read_from, look_up }
 import ./refusal { find_flaws, survives_rounding }
 
+pub type Answer = answer.Answer
 pub type Refusal = refusal.Refusal
 pub type Flaw = refusal.Flaw
 pub type Entry = refusal.Entry
@@ -54,4 +56,26 @@ pub fn Table.point(self, index: Int) -> Point {
   require 0 <= index < @size()
 
   Point { pressure: @pressures[index].to_f32(), temperature: @temperatures[index].to_f32() }
+}
+
+// The saturation temperature at a pressure.
+pub fn Table.temperature_at(self, pressure: F32) -> Answer {
+  claim is_read_from(@pressures, @temperatures, pressure, result)
+  claim never allocates
+  claim never frees
+  claim never panics
+  claim terminates
+
+  look_up(@pressures, @temperatures, pressure)
+}
+
+// The saturation pressure at a temperature.
+pub fn Table.pressure_at(self, temperature: F32) -> Answer {
+  claim is_read_from(@temperatures, @pressures, temperature, result)
+  claim never allocates
+  claim never frees
+  claim never panics
+  claim terminates
+
+  look_up(@temperatures, @pressures, temperature)
 }

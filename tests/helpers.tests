@@ -1,5 +1,5 @@
 import half { F16 }
-import saturation { Point }
+import saturation { Answer, Point, Table }
 
 // Each pair is a pressure and a temperature.
 pub fn points_of(pairs: [(F32, F32)]) -> List<Point> {
@@ -21,3 +21,10 @@ pub fn every_half() -> List<Point> {
     Point { pressure: half_at(i - top_rank), temperature: half_at(i - top_rank) }
   })
 }
+
+// A small table in round numbers, which starts in a vacuum.
+pub fn small_table() -> Table {
+  Table(points_of([(-50.0, -40.0), (30.0, -20.0), (190.0, 0.0), (470.0, 20.0)]))
+}
+
+pub fn value_of(answer: Answer) -> F32 { answer.value() else panic("expected a value: {answer}") }
