@@ -1,5 +1,7 @@
 // A column is one quantity of a table: half-precision numbers that rise strictly.
 
+part column_proofs
+
 import half { F16 }
 import ./answer { Answer }
 
@@ -11,43 +13,12 @@ pub fn rounded(value: F32) -> F32 { F16.from_f32(value).to_f32() }
 // This is false for a NaN, and for a number so large that it rounds to an infinity.
 pub fn fits(value: F32) -> Bool { -largest_half <= rounded(value) <= largest_half }
 
-// Entries are compared as numbers, because -0 and 0 have different bits but make no step.
-pub spec fn is_column(entries: [F16]) -> Bool {
-  entries.size >= 2
-    and (every entry in entries { -65_504.0 <= entry.to_f32() <= 65_504.0 })
-    and every i in 1..entries.size { entries[i - 1].to_f32() < entries[i].to_f32() }
-}
-
-pub proof fn rises_throughout(entries: [F16]) {
-  require every i in 1..entries.size { entries[i - 1].to_f32() < entries[i].to_f32() }
-
-  claim every j in 0..entries.size {
-    every i in 0..j { entries[i].to_f32() < entries[j].to_f32() }
-  }
-
-  if entries.size > 1 { rises_throughout(entries[..entries.size - 1]) }
-}
-
-// The flag is right, and a value is on the same side of each point as `x` is. So it's exact at a
-// point, and between two points it stays between their partners.
-pub spec fn is_read_from(from: [F16], to: [F16], x: F32, answer: Answer) -> Bool {
-  from.size == to.size and from.size > 0 and match answer {
-    :not_a_number => x.is_nan()
-    :below_range => x < from[0].to_f32()
-    :above_range => x > from[from.size - 1].to_f32()
-    :in_range(y) => from[0].to_f32() <= x <= from[from.size - 1].to_f32()
-      and every i in 0..from.size {
-        (x < from[i].to_f32() or y >= to[i].to_f32())
-          and (x > from[i].to_f32() or y <= to[i].to_f32())
-      }
-  }
-}
-
 // Finds where `x` lies in one column, and returns the number at that place in the other.
 pub fn look_up(from: [F16], to: [F16], x: F32) -> Answer {
   proved require from.size == to.size and is_column(from) and is_column(to)
 
   claim is_read_from(from, to, x, result)
+  claim if result is :in_range(y) { is_on_line(from, to, x, y) }
 
   proof rises_throughout(from)
   proof rises_throughout(to)

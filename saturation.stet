@@ -4,9 +4,11 @@
 
 pub module
 
+part laws
+
 import half { F16 }
 import ./answer
-import ./column { is_column, is_read_from, look_up }
+import ./column { is_column, is_on_line, is_read_from, look_up }
 import ./refusal { find_flaws, survives_rounding }
 
 pub type Answer = answer.Answer
@@ -61,6 +63,7 @@ pub fn Table.point(self, index: Int) -> Point {
 // The saturation temperature at a pressure.
 pub fn Table.temperature_at(self, pressure: F32) -> Answer {
   claim is_read_from(@pressures, @temperatures, pressure, result)
+  claim if result is :in_range(found) { is_on_line(@pressures, @temperatures, pressure, found) }
   claim never allocates
   claim never frees
   claim never panics
@@ -72,6 +75,7 @@ pub fn Table.temperature_at(self, pressure: F32) -> Answer {
 // The saturation pressure at a temperature.
 pub fn Table.pressure_at(self, temperature: F32) -> Answer {
   claim is_read_from(@temperatures, @pressures, temperature, result)
+  claim if result is :in_range(found) { is_on_line(@temperatures, @pressures, temperature, found) }
   claim never allocates
   claim never frees
   claim never panics

@@ -1,0 +1,70 @@
+// Rules that compare several calls. They use only what a caller can see of a table.
+
+part of saturation
+
+pub proof fn points_rise_strictly(chart: Table, i: Int, j: Int) {
+  require 0 <= i < j < chart.size()
+
+  claim chart.point(i).pressure < chart.point(j).pressure
+  claim chart.point(i).temperature < chart.point(j).temperature
+
+  column.rises_throughout(chart.pressures)
+  column.rises_throughout(chart.temperatures)
+}
+
+pub proof fn in_range_means_inside(chart: Table, x: F32) {
+  claim chart.temperature_at(x).is_in_range()
+    == (chart.point(0).pressure <= x <= chart.point(chart.size() - 1).pressure)
+  claim chart.pressure_at(x).is_in_range()
+    == (chart.point(0).temperature <= x <= chart.point(chart.size() - 1).temperature)
+}
+
+pub proof fn temperature_never_falls(chart: Table, low: F32, high: F32) {
+  require low <= high
+
+  claim if chart.temperature_at(low) is :in_range(a)
+      and chart.temperature_at(high) is :in_range(b) {
+    a <= b
+  }
+
+  if chart.temperature_at(low) is :in_range(a) and chart.temperature_at(high) is :in_range(b) {
+    column.reading_never_falls(chart.pressures, chart.temperatures, low, a, high, b)
+  }
+}
+
+pub proof fn pressure_never_falls(chart: Table, low: F32, high: F32) {
+  require low <= high
+
+  claim if chart.pressure_at(low) is :in_range(a) and chart.pressure_at(high) is :in_range(b) {
+    a <= b
+  }
+
+  if chart.pressure_at(low) is :in_range(a) and chart.pressure_at(high) is :in_range(b) {
+    column.reading_never_falls(chart.temperatures, chart.pressures, low, a, high, b)
+  }
+}
+
+// A round trip is never out of range, and ends in the step where it started.
+pub proof fn pressure_comes_back(chart: Table, step: Int, start: F32) {
+  require 0 <= step < chart.size() - 1
+  require chart.point(step).pressure <= start <= chart.point(step + 1).pressure
+
+  claim chart.temperature_at(start) is :in_range(temperature)
+    and chart.pressure_at(temperature) is :in_range(end)
+    and chart.point(step).pressure <= end <= chart.point(step + 1).pressure
+
+  column.rises_throughout(chart.pressures)
+  column.rises_throughout(chart.temperatures)
+}
+
+pub proof fn temperature_comes_back(chart: Table, step: Int, start: F32) {
+  require 0 <= step < chart.size() - 1
+  require chart.point(step).temperature <= start <= chart.point(step + 1).temperature
+
+  claim chart.pressure_at(start) is :in_range(pressure)
+    and chart.temperature_at(pressure) is :in_range(end)
+    and chart.point(step).temperature <= end <= chart.point(step + 1).temperature
+
+  column.rises_throughout(chart.pressures)
+  column.rises_throughout(chart.temperatures)
+}
