@@ -16,3 +16,4 @@
 ## Other rules
 - -0 and 0 are the same number, so two neighbors that round to them are refused.
 - A point that doesn't fit in half precision is named for that alone, and isn't compared with its neighbors.
+- A line temperature that isn't finite gives `:not_a_number`, even if the pressure is out of range too.

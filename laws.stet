@@ -68,3 +68,20 @@ pub proof fn temperature_comes_back(chart: Table, step: Int, start: F32) {
   column.rises_throughout(chart.pressures)
   column.rises_throughout(chart.temperatures)
 }
+
+// A line that's no warmer than a point, at that point's pressure or more, may have liquid in it. A
+// positive superheat there would tell a technician that the compressor was safe.
+pub proof fn wet_line_shows_no_superheat(chart: Table, i: Int, pressure: F32, line: F32) {
+  require 0 <= i < chart.size()
+  require pressure >= chart.point(i).pressure, line <= chart.point(i).temperature
+
+  claim if chart.superheat(pressure, line) is :in_range(degrees) { degrees <= 0.0 }
+}
+
+// Likewise, a line that may have vapor in it is never shown as subcooled.
+pub proof fn flashing_line_shows_no_subcooling(chart: Table, i: Int, pressure: F32, line: F32) {
+  require 0 <= i < chart.size()
+  require pressure <= chart.point(i).pressure, line >= chart.point(i).temperature
+
+  claim if chart.subcooling(pressure, line) is :in_range(degrees) { degrees <= 0.0 }
+}

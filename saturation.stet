@@ -83,3 +83,50 @@ pub fn Table.pressure_at(self, temperature: F32) -> Answer {
 
   look_up(@temperatures, @pressures, temperature)
 }
+
+// How far a vapor line is above the saturation temperature at its pressure. It's negative if the
+// line is below it. For a blend with glide, use a table of dew points.
+pub fn Table.superheat(self, pressure: F32, line_temperature: F32) -> Answer {
+  claim if not line_temperature.is_finite() {
+    result is :not_a_number
+  } else if @temperature_at(pressure) is :in_range(saturation) {
+    result is :in_range(degrees) and degrees == line_temperature - saturation
+  } else {
+    result == @temperature_at(pressure)
+  }
+
+  claim never allocates
+  claim never frees
+  claim never panics
+  claim terminates
+
+  if not line_temperature.is_finite() { return :not_a_number }
+  match @temperature_at(pressure) {
+    :in_range(saturation) => :in_range(line_temperature - saturation)
+    outside => outside
+  }
+}
+
+// How far a liquid line is below the saturation temperature at its pressure. It's negative if the
+// line is above it. For a blend with glide, use a table of bubble points.
+pub fn Table.subcooling(self, pressure: F32, line_temperature: F32) -> Answer {
+  claim if not line_temperature.is_finite() {
+    result is :not_a_number
+  } else if @temperature_at(pressure) is :in_range(saturation) {
+    result is :in_range(degrees) and degrees == saturation - line_temperature
+  } else {
+    result == @temperature_at(pressure)
+  }
+
+  claim never allocates
+  claim never frees
+  claim never panics
+  claim terminates
+
+  // Negating the superheat would give -0 at saturation, which a meter would show with its sign.
+  if not line_temperature.is_finite() { return :not_a_number }
+  match @temperature_at(pressure) {
+    :in_range(saturation) => :in_range(saturation - line_temperature)
+    outside => outside
+  }
+}
