@@ -1,0 +1,154 @@
+// Compares the package with a slow model in F64, which uses neither its code nor std's halves.
+
+import random
+import saturation { Answer, Entry, Flaw, Point, Quantity, Table }
+import ./helpers { half_at, top_rank, value_of }
+
+// A half has 11 significant bits, and no bit below 2^-24.
+fn model_round(value: F32) -> F64? {
+  if not (value.abs() < 65_520.0) { return none }
+
+  (_, exponent) = F64(value).frexp()
+  unit = F64(1).ldexp(max(exponent - 11, -24))
+  (F64(value) / unit).round_half_even() * unit
+}
+
+fn model_flaws(quantity: Quantity, values: [F32]) -> List<Flaw> {
+  var flaws = List<Flaw>()
+  for index, value in values {
+    entry = Entry { index, value }
+    high = model_round(value) else {
+      flaws.push(:does_not_fit(quantity, entry))
+      continue
+    }
+
+    if values.get(index - 1) is some(previous) and model_round(previous) is some(low) {
+      before = Entry { index: index - 1, value: previous }
+      if previous >= value {
+        flaws.push(:not_rising(quantity, before, entry))
+      } else if low == high {
+        flaws.push(:merged(quantity, before, entry))
+      }
+    }
+  }
+
+  flaws
+}
+
+// Checks one answer against the first step that holds `x`.
+fn expect_like_model(from: [F32], to: [F32], x: F32, answer: Answer) {
+  for i in 1..from.size {
+    if from[i - 1] <= x <= from[i] {
+      t = (F64(x) - from[i - 1]) / (F64(from[i]) - from[i - 1])
+      exact = (1.0 - t) * to[i - 1] + t * to[i]
+
+      // There are six roundings, each within 2^-24 of a number that's at most twice this scale.
+      scale = max(to[i - 1].abs(), to[i].abs())
+      expect (value_of(answer) - exact).abs() <= 1e-6 * F64(scale)
+      return
+    }
+  }
+
+  expect answer
+    == if x.is_nan() { :not_a_number } else if x < from[0] { :below_range } else { :above_range }
+}
+
+// Values that mostly rise, by steps near the gap between halves, with the odd wild one.
+fn rough_column(edit rng: random.Rng, size: Size) -> List<F32> {
+  var values = List<F32>(), rank = rng.below(2 * top_rank + 1) - top_rank
+  for _ in 0..size {
+    rank = (rank + rng.below(12) - 1).clamp(-top_rank, top_rank)
+    is_wild = rng.below(30) == 0
+    wild = F32.from_bits(u32(rng.below(1 << 32)))
+    values.push(if is_wild { wild } else { half_at(rank) * F32(1.0 + (rng.float() - 0.5) / 500.0) })
+  }
+
+  values
+}
+
+// Distinct halves in order, from anywhere in their range, so steps are of very different sizes.
+fn sound_column(edit rng: random.Rng, size: Size) -> List<F32> {
+  var ranks = Set<Int>()
+  while ranks.size < size { ranks.add(rng.below(2 * top_rank + 1) - top_rank) }
+  ranks.keys().sorted().map(rank => half_at(rank))
+}
+
+// Each entry, the F32s on either side of it, and a random place in each step, all in order.
+fn probes(edit rng: random.Rng, column: [F32]) -> List<F32> {
+  var xs = List<F32>()
+  for index, x in column {
+    xs.extend([x.nextafter(-F32.infinity()), x, x.nextafter(F32.infinity())])
+    if column.get(index + 1) is some(next) { xs.push(x + (next - x) * F32(rng.float())) }
+  }
+
+  xs.sorted_by(x => x)
+}
+
+fn paired(pressures: [F32], temperatures: [F32]) -> List<Point> {
+  List.filled_by(pressures.size, i => Point {
+    pressure: pressures[i],
+    temperature: temperatures[i],
+  })
+}
+
+type PointCount = Int where 2 <= it <= 40
+
+test "data is refused with exactly the model's flaws, or rounded as the model rounds it" (
+  seed: Int,
+  size: PointCount,
+) {
+  var rng = random.new(seed)
+  pressures = rough_column(edit rng, size)
+  temperatures = rough_column(edit rng, size)
+  expected = model_flaws(:pressure, pressures) + model_flaws(:temperature, temperatures)
+
+  chart = Table(paired(pressures, temperatures)) catch :flawed(flaws) {
+    // They're compared as text, since a NaN doesn't equal itself.
+    expect not flaws.is_empty() and "{flaws}" == "{expected}"
+    return
+  }
+
+  expect expected.is_empty()
+  for i in 0..size {
+    expect model_round(pressures[i]) == F64(chart.point(i).pressure)
+    expect model_round(temperatures[i]) == F64(chart.point(i).temperature)
+  }
+}
+
+test "lookups agree with the model in both directions" (
+  seed: Int,
+  size: PointCount,
+  any_input: F32,
+) {
+  var rng = random.new(seed)
+  pressures = sound_column(edit rng, size)
+  temperatures = sound_column(edit rng, size)
+  chart = Table(paired(pressures, temperatures))
+
+  for x in probes(edit rng, pressures) + [any_input] {
+    expect_like_model(pressures, temperatures, x, chart.temperature_at(x))
+  }
+
+  for x in probes(edit rng, temperatures) + [any_input] {
+    expect_like_model(temperatures, pressures, x, chart.pressure_at(x))
+  }
+}
+
+test "temperatures never fall, and each leads back to the step that it came from" (
+  seed: Int,
+  size: PointCount,
+) {
+  var rng = random.new(seed)
+  pressures = sound_column(edit rng, size)
+  chart = Table(paired(pressures, sound_column(edit rng, size)))
+
+  var previous = -F32.infinity()
+  for start in probes(edit rng, pressures) {
+    temperature = chart.temperature_at(start).value() else continue
+    expect temperature >= previous
+    previous = temperature
+
+    end = value_of(chart.pressure_at(temperature))
+    expect pressures.all(p => (p > start or p <= end) and (p < start or p >= end))
+  }
+}
