@@ -1,3 +1,65 @@
 # saturation
+Pressure–temperature tables for a refrigerant, in half precision, with superheat and subcooling. You supply the refrigerant's data points. A table takes four bytes a point, and answers in both directions by following a straight line between neighboring points.
 
-Half-precision pressure–temperature tables for refrigerants. SPEC.md describes the package, and NOTES.md has its rules.
+Add it to a program with `stet add PATH_TO_THIS_FOLDER hvac/saturation`.
+
+```stet
+import hvac/saturation { Point, Table }
+
+fn main() {
+  // R-134a, as gauge pressure in kPa and °C. This fails if the points can't make a table.
+  r134a = Table([
+    Point { pressure: 142.0, temperature: -5.0 },
+    Point { pressure: 191.5, temperature: 0.0 },
+    Point { pressure: 248.4, temperature: 5.0 },
+  ])
+
+  // The gauge reads 200 kPa, and the suction line is at 8 °C.
+  match r134a.superheat(200.0, 8.0) {
+    :in_range(degrees) => Console.print("superheat {degrees.to_fixed(1)} K")  // superheat 7.3 K
+    :below_range | :above_range => Console.print("the pressure is outside the table")
+    :not_a_number => Console.print("check the sensors")
+  }
+}
+```
+
+| Call | What it gives |
+|-|-|
+| `Table(points)` | A table of two or more points, which go from coldest to hottest |
+| `temperature_at(pressure)` | The saturation temperature |
+| `pressure_at(temperature)` | The saturation pressure |
+| `superheat(pressure, line_temperature)` | The line temperature less the saturation temperature, which may be negative |
+| `subcooling(pressure, line_temperature)` | The saturation temperature less the line temperature, which may be negative |
+| `size()`, `point(index)` | The points after rounding. An index that isn't in the table panics |
+
+Numbers are F32. The four lookups return an `Answer`, whose case is the range flag, and which has a value only if it's `:in_range`. Match it as above, or call `is_in_range()` or `value()`. For superheat and subcooling, the flag is about the pressure, and the line may be at any finite temperature.
+
+`Table` fails with `:too_few_points(count)` or `:flawed(flaws)`. The flaws name each value that doesn't fit in half precision, and each pair of neighbors that don't rise or that round to the same number. Points count from 0, and a refusal prints like this:
+
+    the pressures of points 0 and 1 (2015.5 and 2016.4) both round to 2016
+
+demo/main.stet is a fuller program, which makes its table a constant, as firmware would. Build it with `stet build demo/main.stet -o tmp/demo`. bench/main.stet times the calls. On one x86-64 machine a lookup took 17 ns with 24 points, and 54 ns with 63,487, the most that half precision allows.
+
+## Choosing the points
+- **Use the gauge's own units.** Nothing is converted, so subtract the air's pressure from absolute data first. A vacuum is negative.
+- **Prefer kPa, bar or psi, and °C or °F.** Half precision keeps about three digits, and stops at 65,504, so pascals don't fit. Near room temperature it rounds kelvins by up to 0.125, and °C by less than 0.01.
+- **The range is that of the rounded points,** so an end point's own value can fall just outside it. `point(0)` and `point(size() - 1)` are the exact ends.
+- **Closer points follow the curve better.** For the demo's R-134a, a point every 10 °C is off by up to 0.6 °C between points. Halving the spacing cuts that to about a quarter.
+- **A blend with glide needs two tables:** dew points for superheat, and bubble points for subcooling.
+
+## What's proved
+These hold for every table and every F32 input, with rounding taken into account.
+- A table rises strictly in both pressure and temperature, and holds your points as std's `half` rounds them.
+- Data is accepted exactly when it has two or more points, which fit and rise strictly after rounding.
+- The search for flaws names every offending point, and all that it reports is true.
+- A lookup has a value exactly when its input is between the table's ends, and otherwise says rightly whether it was below, above or a NaN. The value is exact at a point, and stays between the neighboring points elsewhere.
+- A higher pressure never gives a lower temperature, nor a higher temperature a lower pressure.
+- A round trip, starting from either a pressure or a temperature, stays in range and ends in the step where it began.
+- Superheat and subcooling are the differences in the table above, and pass on the pressure's flag. A line no warmer than a point, at that point's pressure or more, never shows positive superheat, and the reverse holds for subcooling.
+- The four lookups always finish, and never allocate, free or panic.
+
+## What's only tested
+- That rounding picks the nearest half, which is tried on both sides of every halfway point.
+- That a refusal passes on all the flaws that were found, in order, and how it's worded.
+- How close a value is to the exact straight line, and to the real curve of R-134a.
+- `Answer.value()`.
