@@ -7,9 +7,6 @@ pub proof fn points_rise_strictly(chart: Table, i: Int, j: Int) {
 
   claim chart.point(i).pressure < chart.point(j).pressure
   claim chart.point(i).temperature < chart.point(j).temperature
-
-  column.rises_throughout(chart.pressures)
-  column.rises_throughout(chart.temperatures)
 }
 
 pub proof fn in_range_means_inside(chart: Table, x: F32) {

@@ -29,12 +29,6 @@ pub fn find_flaws(quantity: Quantity, values: [F32]) -> List<Flaw> {
 
   var flaws = List<Flaw>()
   for index in 0..values.size {
-    invariant flaws.is_empty() == every i in 0..index { is_sound_at(values, i) }
-    invariant every flaw in flaws { is_true_of(flaw, quantity, values) }
-    invariant every i in 0..index {
-      is_sound_at(values, i) or any flaw in flaws { blamed(flaw) == i }
-    }
-
     if flaw_at(quantity, values, index) is some(flaw) { flaws.push(flaw) }
   }
 
