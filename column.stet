@@ -5,7 +5,7 @@ part column_proofs
 import half { F16 }
 import ./answer { Answer }
 
-pub const largest_half: F32 = 65_504.0
+const largest_half: F32 = 65_504.0
 
 // The number that a column holds in place of `value`.
 pub fn rounded(value: F32) -> F32 { F16.from_f32(value).to_f32() }
@@ -15,7 +15,8 @@ pub fn fits(value: F32) -> Bool { -largest_half <= rounded(value) <= largest_hal
 
 // Finds where `x` lies in one column, and returns the number at that place in the other.
 pub fn look_up(from: [F16], to: [F16], x: F32) -> Answer {
-  proved require from.size == to.size and is_column(from) and is_column(to)
+  require from.size == to.size, from.size >= 2
+  proved require is_column(from) and is_column(to)
 
   claim is_read_from(from, to, x, result)
   claim if result is :in_range(y) { is_on_line(from, to, x, y) }

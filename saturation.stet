@@ -21,7 +21,7 @@ pub data Point { pressure: F32, temperature: F32 }
 
 // A table takes four bytes for each point.
 pub type Table { pressures: List<F16>, temperatures: List<F16> }
-  claim @pressures.size == @temperatures.size
+  where pressures.size == temperatures.size and pressures.size >= 2
   claim is_column(@pressures) and is_column(@temperatures)
 
 // Rounds each point to the nearest half-precision numbers. The points go from coldest to hottest.
