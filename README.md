@@ -55,7 +55,8 @@ These hold for every table and every F32 input, with rounding taken into account
 - A lookup has a value exactly when its input is between the table's ends, and otherwise says rightly whether it was below, above or a NaN. The value is exact at a point, and stays between the neighboring points elsewhere.
 - A higher pressure never gives a lower temperature, nor a higher temperature a lower pressure.
 - A round trip, starting from either a pressure or a temperature, stays in range and ends in the step where it began.
-- Superheat and subcooling are the differences in the table above, and pass on the pressure's flag. A line no warmer than a point, at that point's pressure or more, never shows positive superheat, and the reverse holds for subcooling.
+- For a finite line temperature, superheat and subcooling are the differences given above, and pass on the pressure's flag. Any other line temperature gives `:not_a_number`.
+- A line no warmer than one of the points, at that point's pressure or more, never shows positive superheat. A line no colder than one, at its pressure or less, never shows positive subcooling.
 - The four lookups always finish, and never allocate, free or panic.
 
 ## What's only tested
