@@ -73,6 +73,12 @@ pub proof fn wet_line_shows_no_superheat(chart: Table, i: Int, pressure: F32, li
   require pressure >= chart.point(i).pressure, line <= chart.point(i).temperature
 
   claim if chart.superheat(pressure, line) is :in_range(degrees) { degrees <= 0.0 }
+
+  // The point's temperature lies between the line's and the saturation temperature.
+  if line.is_finite() and chart.temperature_at(pressure) is :in_range(saturation) {
+    prove saturation >= chart.point(i).temperature
+    difference_is_not_positive(line, saturation)
+  }
 }
 
 // Likewise, a line that may have vapor in it is never shown as subcooled.
@@ -81,4 +87,16 @@ pub proof fn flashing_line_shows_no_subcooling(chart: Table, i: Int, pressure: F
   require pressure <= chart.point(i).pressure, line >= chart.point(i).temperature
 
   claim if chart.subcooling(pressure, line) is :in_range(degrees) { degrees <= 0.0 }
+
+  // The point's temperature lies between the line's and the saturation temperature.
+  if line.is_finite() and chart.temperature_at(pressure) is :in_range(saturation) {
+    prove saturation <= chart.point(i).temperature
+    difference_is_not_positive(saturation, line)
+  }
+}
+
+proof fn difference_is_not_positive(low: F32, high: F32) {
+  require low <= high, low.is_finite() or high.is_finite()
+
+  claim low - high <= 0.0
 }
