@@ -51,7 +51,8 @@ demo/main.stet is a fuller program, which makes its table a constant, as firmwar
 These hold for every table and every F32 input, with rounding taken into account.
 - A table rises strictly in both pressure and temperature, and holds your points as std's `half` rounds them.
 - Data is accepted exactly when it has two or more points, which fit and rise strictly after rounding.
-- The search for flaws names every offending point, and all that it reports is true.
+- A refusal gives the true count of too few points, or else names every offending point with its value as you supplied it. Each flaw is true and is given once, with the pressures' first, and in the order of the points.
+- Building a table always finishes, and never panics.
 - A lookup has a value exactly when its input is between the table's ends, and otherwise says rightly whether it was below, above or a NaN. The value is exact at a point, and stays between the neighboring points elsewhere.
 - A higher pressure never gives a lower temperature, nor a higher temperature a lower pressure.
 - A round trip, starting from either a pressure or a temperature, stays in range and ends in the step where it began.
@@ -61,6 +62,6 @@ These hold for every table and every F32 input, with rounding taken into account
 
 ## What's only tested
 - That rounding picks the nearest half, which is tried on both sides of every halfway point.
-- That a refusal passes on all the flaws that were found, in order, and how it's worded.
+- How a refusal is worded.
 - How close a value is to the exact straight line, and to the real curve of R-134a.
 - `Answer.value()`.

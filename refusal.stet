@@ -23,12 +23,16 @@ pub type Refusal = too_few_points(Int) | flawed(List<Flaw>)
 pub fn find_flaws(quantity: Quantity, values: [F32]) -> List<Flaw> {
   claim result.is_empty() == survives_rounding(values)
   claim every flaw in result { is_true_of(flaw, quantity, values) }
-  claim every i in 0..values.size {
-    is_sound_at(values, i) or any flaw in result { blamed(flaw) == i }
-  }
+  claim names_every_fault(result, quantity, values)
+  claim is_in_order(result)
 
   var flaws = List<Flaw>()
   for index in 0..values.size {
+    // Stating this makes the proof much quicker.
+    invariant every i in 0..index { is_sound_at(values, i) or is_named(flaws, quantity, i) }
+    invariant every flaw in flaws { quantity_of(flaw) == quantity and blamed(flaw) < index }
+    invariant is_in_order(flaws)
+
     if flaw_at(quantity, values, index) is some(flaw) { flaws.push(flaw) }
   }
 
@@ -103,7 +107,32 @@ spec fn blamed(flaw: Flaw) -> Int {
   }
 }
 
-spec fn is_true_of(flaw: Flaw, quantity: Quantity, values: [F32]) -> Bool {
+spec fn quantity_of(flaw: Flaw) -> Quantity {
+  match flaw {
+    :does_not_fit(quantity, _) | :not_rising(quantity, _, _) | :merged(quantity, _, _) => quantity
+  }
+}
+
+pub spec fn names_every_fault(flaws: [Flaw], quantity: Quantity, values: [F32]) -> Bool {
+  every i in 0..values.size { is_sound_at(values, i) or is_named(flaws, quantity, i) }
+}
+
+spec fn is_named(flaws: [Flaw], quantity: Quantity, i: Int) -> Bool {
+  any flaw in flaws { quantity_of(flaw) == quantity and blamed(flaw) == i }
+}
+
+// The order is strict, so no flaw is given twice.
+pub spec fn is_in_order(flaws: [Flaw]) -> Bool {
+  every j in 0..flaws.size {
+    every i in 0..j { comes_before(flaws[i], flaws[j]) }
+  }
+}
+
+spec fn comes_before(a: Flaw, b: Flaw) -> Bool {
+  if quantity_of(a) == quantity_of(b) { blamed(a) < blamed(b) } else { quantity_of(a) is :pressure }
+}
+
+pub spec fn is_true_of(flaw: Flaw, quantity: Quantity, values: [F32]) -> Bool {
   match flaw {
     :does_not_fit(named, entry) =>
       named == quantity and is_from(entry, values) and not is_in_reach(entry.value)
@@ -117,6 +146,8 @@ spec fn is_bad_step(a: Entry, b: Entry, values: [F32]) -> Bool {
   is_from(a, values)
     and is_from(b, values)
     and b.index == a.index + 1
+    and is_in_reach(a.value)
+    and is_in_reach(b.value)
     and as_half(a.value) >= as_half(b.value)
 }
 

@@ -9,7 +9,7 @@ part laws
 import half { F16 }
 import ./answer
 import ./column { is_column, is_on_line, is_read_from, look_up }
-import ./refusal { find_flaws, survives_rounding }
+import ./refusal { find_flaws, is_in_order, is_true_of, names_every_fault, survives_rounding }
 
 pub type Answer = answer.Answer
 pub type Refusal = refusal.Refusal
@@ -26,16 +26,37 @@ pub type Table { pressures: List<F16>, temperatures: List<F16> }
 
 // Rounds each point to the nearest half-precision numbers. The points go from coldest to hottest.
 pub fn Table.new(points: [Point]) -> Table fails Refusal {
+  spec given_pressures = points.map(point => point.pressure)
+  spec given_temperatures = points.map(point => point.temperature)
+
   claim succeeds
     == (points.size >= 2
-      and survives_rounding(points.map(point => point.pressure))
-      and survives_rounding(points.map(point => point.temperature)))
+      and survives_rounding(given_pressures)
+      and survives_rounding(given_temperatures))
   claim if succeeds {
     result.size() == points.size and every i, point in points {
       result.point(i).pressure == F16.from_f32(point.pressure).to_f32()
         and result.point(i).temperature == F16.from_f32(point.temperature).to_f32()
     }
   }
+
+  // A refusal gives the true reason, and names every offending point once and no other.
+  claim (fails :too_few_points(_)) == (points.size < 2)
+  claim if fails :too_few_points(count) { count == points.size }
+  claim if fails :flawed(named) {
+    names_every_fault(named, :pressure, given_pressures)
+      and names_every_fault(named, :temperature, given_temperatures)
+  }
+
+  claim if fails :flawed(named) {
+    not named.is_empty() and is_in_order(named) and every flaw in named {
+      is_true_of(flaw, :pressure, given_pressures)
+        or is_true_of(flaw, :temperature, given_temperatures)
+    }
+  }
+
+  claim never panics
+  claim terminates
 
   if points.size < 2 { fail :too_few_points(points.size) }
 

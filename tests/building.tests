@@ -59,6 +59,11 @@ test "a NaN is named, and its neighbors aren't" {
     is [:does_not_fit(:pressure, Entry { index: 1, .. })]
 }
 
+test "a value that's too large is named, and the fall after it isn't" {
+  expect flaws_of([(1.0, 1.0), (70_000.0, 2.0), (3.0, 3.0)])
+    == [:does_not_fit(:pressure, at(1, 70_000.0))]
+}
+
 test "a refusal's message names each offending point" {
   expect message_for([(1.0, 1.0)]) == "a table needs at least 2 points, but got 1"
   expect message_for([(1.0, 1.0), (101_325.0, 2.0)])
