@@ -11,7 +11,7 @@
 4. A higher pressure never gives a lower temperature, and a higher temperature never gives a lower pressure.
 5. Looking up a temperature and then its pressure lands within one table step of the start.
 6. Superheat is the line temperature less the saturation temperature, and subcooling is the reverse.
-7. A lookup never allocates, frees, panics or hangs, so it's safe in a meter's loop.
+7. A lookup never allocates, frees, panics or hangs, so it's safe in a meter's loop. Nor does reading its answer, a table's size or one of its points.
 
 ## Other rules
 - -0 and 0 are the same number, so two neighbors that round to them are refused.

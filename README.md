@@ -58,10 +58,10 @@ These hold for every table and every F32 input, with rounding taken into account
 - A round trip, starting from either a pressure or a temperature, stays in range and ends in the step where it began.
 - For a finite line temperature, superheat and subcooling are the differences given above, and pass on the pressure's flag. Any other line temperature gives `:not_a_number`.
 - A line no warmer than one of the points, at that point's pressure or more, never shows positive superheat. A line no colder than one, at its pressure or less, never shows positive subcooling.
-- The four lookups always finish, and never allocate, free or panic.
+- `is_in_range()` is true, and `value()` gives the answer's number, exactly when the answer is `:in_range`.
+- The four lookups, `is_in_range()`, `value()`, `size()` and `point()` always finish, and never allocate, free or panic, except that `point()` panics on an index that isn't in the table.
 
 ## What's only tested
 - That rounding picks the nearest half, which is tried on both sides of every halfway point.
 - How a refusal is worded.
 - How close a value is to the exact straight line, and to the real curve of R-134a.
-- `Answer.value()`.

@@ -3,8 +3,24 @@
 pub type Answer = in_range(F32) | below_range | above_range | not_a_number
 
 // Whether the input fell inside the table's range, which includes both ends.
-pub fn Answer.is_in_range(self) -> Bool { self is :in_range(_) }
+pub fn Answer.is_in_range(self) -> Bool {
+  claim result == (self is not (:below_range | :above_range | :not_a_number))
+  claim never allocates
+  claim never frees
+  claim never panics
+  claim terminates
 
+  self is :in_range(_)
+}
+
+// The number, or none if the input wasn't in range.
 pub fn Answer.value(self) -> F32? {
+  claim (result is not none) == @is_in_range()
+  claim if result is some(number) { identical(self, :in_range(number)) }
+  claim never allocates
+  claim never frees
+  claim never panics
+  claim terminates
+
   if self is :in_range(value) { value } else { none }
 }

@@ -72,11 +72,24 @@ pub fn Table.new(points: [Point]) -> Table fails Refusal {
 }
 
 // The number of points, which is at least 2.
-pub fn Table.size(self) -> Int { @pressures.size }
+pub fn Table.size(self) -> Int {
+  claim result >= 2
+  claim never allocates
+  claim never frees
+  claim never panics
+  claim terminates
+
+  @pressures.size
+}
 
 // Returns a point as the table holds it, after rounding. The first and last are the table's range.
 pub fn Table.point(self, index: Int) -> Point {
   require 0 <= index < @size()
+
+  claim never allocates
+  claim never frees
+  claim never panics
+  claim terminates
 
   Point { pressure: @pressures[index].to_f32(), temperature: @temperatures[index].to_f32() }
 }
