@@ -1,0 +1,31 @@
+import bytes
+import saturation { Table }
+import sim
+import ./helpers { every_half }
+
+// Some sizes are just past a power of two, where a list that grew by doubling would waste the most.
+const sizes = [2, 3, 23, 33, 257, 63_487]
+
+test "a table takes four bytes a point" {
+  points = every_half()
+  for size in sizes {
+    chart = Table(points[..size])
+    copied = sim.bytes_allocated(() => {
+      var twin = copy chart
+      _ = twin.size()
+    })
+
+    expect copied == 4 * size
+
+    // This also counts what doesn't grow with the points: the Table itself, and the heap's padding.
+    expect bytes.memory_size(chart) is some(total) and total <= 4 * size + 256
+  }
+}
+
+// The test above can't see a list's spare room, since a copy has none.
+test "building asks for the table's four bytes a point, and eight more to check the data" {
+  points = every_half()
+  for size in sizes {
+    expect sim.bytes_allocated(() => { _ = Table(points[..size]) }) == (4 + 8) * size
+  }
+}
