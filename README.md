@@ -66,3 +66,4 @@ These hold for every table and every F32 input, with rounding taken into account
 - How a refusal is worded.
 - That a table takes four bytes a point, plus at most 256 whatever its size. Building one needs eight more a point, until it returns.
 - How close a value is to the exact straight line, and to the real curve of R-134a.
+- The example and the refusal above, which test/readme.sh builds and runs as a user would.

@@ -1,0 +1,34 @@
+#!/bin/sh
+# Does what README.md tells a user to do, and compares what's printed with what it shows.
+# It runs in the package's folder.
+set -eu
+
+package=$PWD
+work=$(mktemp -d)
+trap 'rm -rf "$work"' EXIT
+
+fail() {
+  echo "README.md: $1" >&2
+  exit 1
+}
+
+# The example is the block of Stet, and its output is in the comment after a print.
+cd "$work"
+stet new app tool empty
+cd app
+stet add "$package" hvac/saturation
+sed -n '/^```stet$/,/^```$/p' "$package/README.md" | grep -v '^```' > src/main.stet
+shown=$(sed -n 's|.*Console\.print(.*)  // ||p' src/main.stet)
+[ -n "$shown" ] || fail "the example shows no output"
+
+stet build src/main.stet -o tmp/example
+printed=$(tmp/example)
+[ "$printed" = "$shown" ] || fail "the example shows '$shown', but prints '$printed'"
+
+# The refusal that it shows is the first flaw in the demo's.
+cd "$package"
+shown=$(sed -n '/a refusal prints like this:$/{n;n;s/^    //p;}' README.md)
+stet build demo/main.stet -o "$work/demo"
+printed=$("$work/demo" | sed -n 's/^Refused: \([^;]*\);.*/\1/p')
+[ -n "$shown" ] || fail "it shows no refusal"
+[ "$printed" = "$shown" ] || fail "the refusal shows '$shown', but prints '$printed'"
