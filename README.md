@@ -54,8 +54,9 @@ These hold for every table and every F32 input, with rounding taken into account
 - A refusal gives the true count of too few points, or else names every offending point with its value as you supplied it. Each flaw is true and is given once, with the pressures' first, and in the order of the points.
 - Building a table always finishes, and never panics.
 - A lookup has a value exactly when its input is between the table's ends, and otherwise says rightly whether it was below, above or a NaN. The value is exact at a point, and stays between the neighboring points elsewhere.
+- A value is on the straight line between those points: it's as far along its step as the input is along its own, to within 1/8,000 of the step.
 - A higher pressure never gives a lower temperature, nor a higher temperature a lower pressure.
-- A round trip, starting from either a pressure or a temperature, stays in range and ends in the step where it began.
+- A round trip, starting from either a pressure or a temperature, stays in range and ends in the step where it began, within 1/4,000 of that step from its start.
 - For a finite line temperature, superheat and subcooling are the differences given above, and pass on the pressure's flag. Any other line temperature gives `:not_a_number`.
 - A line no warmer than one of the points, at that point's pressure or more, never shows positive superheat. A line no colder than one, at its pressure or less, never shows positive subcooling.
 - `is_in_range()` is true, and `value()` gives the answer's number, exactly when the answer is `:in_range`.
@@ -65,5 +66,6 @@ These hold for every table and every F32 input, with rounding taken into account
 - That rounding picks the nearest half, which is tried on both sides of every halfway point.
 - How a refusal is worded.
 - That a table takes four bytes a point, plus at most 256 whatever its size. Building one needs eight more a point, until it returns.
-- How close a value is to the exact straight line, and to the real curve of R-134a.
+- That a value is within a millionth of the exact straight line, measured against the larger of its step's ends. On a wide step that's much closer than what's proved, and so is a round trip. On the demo's R-134a, one comes back within 0.001 kPa or 0.0001 °C.
+- How close a value is to the real curve of R-134a.
 - The example and the refusal above, which test/readme.sh builds and runs as a user would.

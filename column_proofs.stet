@@ -92,3 +92,84 @@ pub proof fn reading_never_falls(from: [F16], to: [F16], a: F32, ya: F32, b: F32
     )
   }
 }
+
+// How far `x` is along a step, from 0 at its low end to 1 at its high end.
+pub spec fn fraction_of(low: F32, high: F32, x: F32) -> F32 { (x - low) / (high - low) }
+
+proof fn scaling_keeps_fraction(y0: F32, y1: F32, t: F32) {
+  require is_wide_step(y0, y1), 0.0 <= t <= 1.0
+
+  claim (fraction_of(y0, y1, min(y0 + t * (y1 - y0), y1)) - t).abs() <= 1.24e-4
+
+  prove y0 <= min(y0 + t * (y1 - y0), y1) <= y1
+}
+
+proof fn fraction_is_inside(x0: F32, x1: F32, x: F32) {
+  require is_wide_step(x0, x1), x0 <= x <= x1
+
+  claim 0.0 <= fraction_of(x0, x1, x) <= 1.0
+  claim if x == x1 { fraction_of(x0, x1, x) == 1.0 }
+}
+
+// The answer is as far along its step as the input is. The limit is a little under 1/8,000, which
+// leaves room to use it twice for a round trip.
+pub proof fn reading_keeps_fraction(from: [F16], to: [F16], step: Int, x: F32, y: F32) {
+  require is_column(from), is_column(to), 0 <= step < from.size - 1
+  require is_read_from(from, to, x, :in_range(y)), is_on_line(from, to, x, y)
+  require from[step].to_f32() <= x <= from[step + 1].to_f32()
+
+  claim (
+    fraction_of(to[step].to_f32(), to[step + 1].to_f32(), y)
+      - fraction_of(from[step].to_f32(), from[step + 1].to_f32(), x)
+  ).abs() <= 1.24e-4
+
+  (x0, x1) = (from[step].to_f32(), from[step + 1].to_f32())
+  (y0, y1) = (to[step].to_f32(), to[step + 1].to_f32())
+  halves_make_wide_steps(from[step], from[step + 1])
+  halves_make_wide_steps(to[step], to[step + 1])
+  prove if x < x1 { y == line(x0, x1, y0, y1, x) } else { y == y1 }
+  line_keeps_fraction(x0, x1, y0, y1, x, y)
+}
+
+proof fn line_keeps_fraction(x0: F32, x1: F32, y0: F32, y1: F32, x: F32, y: F32) {
+  require is_wide_step(x0, x1), is_wide_step(y0, y1), x0 <= x <= x1
+  require if x < x1 { y == line(x0, x1, y0, y1, x) } else { y == y1 }
+
+  claim (fraction_of(y0, y1, y) - fraction_of(x0, x1, x)).abs() <= 1.24e-4
+
+  fraction_is_inside(x0, x1, x)
+  if x < x1 {
+    scaling_keeps_fraction(y0, y1, fraction_of(x0, x1, x))
+  } else {
+    fraction_is_inside(y0, y1, y)
+  }
+}
+
+proof fn near_fractions_are_near(x0: F32, x1: F32, start: F32, between: F32, end: F32) {
+  require is_wide_step(x0, x1), x0 <= start <= x1, x0 <= end <= x1
+  require (between - fraction_of(x0, x1, start)).abs() <= 1.24e-4
+  require (fraction_of(x0, x1, end) - between).abs() <= 1.24e-4
+  require 0.0 <= between <= 1.0
+
+  claim (end - start).abs() <= (x1 - x0) / 4000.0
+}
+
+pub proof fn reading_back_is_near(from: [F16], to: [F16], step: Int, start: F32, y: F32, end: F32) {
+  require is_column(from), is_column(to), 0 <= step < from.size - 1
+  require is_read_from(from, to, start, :in_range(y)), is_on_line(from, to, start, y)
+  require is_read_from(to, from, y, :in_range(end)), is_on_line(to, from, y, end)
+  require from[step].to_f32() <= start <= from[step + 1].to_f32()
+
+  claim (end - start).abs() <= (from[step + 1].to_f32() - from[step].to_f32()) / 4000.0
+
+  (x0, x1) = (from[step].to_f32(), from[step + 1].to_f32())
+  (y0, y1) = (to[step].to_f32(), to[step + 1].to_f32())
+  prove y0 <= y <= y1
+  prove x0 <= end <= x1
+  halves_make_wide_steps(from[step], from[step + 1])
+  halves_make_wide_steps(to[step], to[step + 1])
+  reading_keeps_fraction(from, to, step, start, y)
+  reading_keeps_fraction(to, from, step, y, end)
+  fraction_is_inside(y0, y1, y)
+  near_fractions_are_near(x0, x1, start, fraction_of(y0, y1, y), end)
+}

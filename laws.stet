@@ -66,6 +66,79 @@ pub proof fn temperature_comes_back(chart: Table, step: Int, start: F32) {
   column.rises_throughout(chart.temperatures)
 }
 
+// A round trip also comes back within 1/4,000 of that step.
+pub proof fn pressure_comes_back_near(chart: Table, step: Int, start: F32) {
+  require 0 <= step < chart.size() - 1
+  require chart.point(step).pressure <= start <= chart.point(step + 1).pressure
+
+  claim chart.temperature_at(start) is :in_range(temperature)
+    and chart.pressure_at(temperature) is :in_range(end)
+    and (end - start).abs()
+      <= (chart.point(step + 1).pressure - chart.point(step).pressure) / 4000.0
+
+  pressure_comes_back(chart, step, start)
+  if chart.temperature_at(start) is :in_range(there)
+      and chart.pressure_at(there) is :in_range(back) {
+    column.reading_back_is_near(chart.pressures, chart.temperatures, step, start, there, back)
+  }
+}
+
+pub proof fn temperature_comes_back_near(chart: Table, step: Int, start: F32) {
+  require 0 <= step < chart.size() - 1
+  require chart.point(step).temperature <= start <= chart.point(step + 1).temperature
+
+  claim chart.pressure_at(start) is :in_range(pressure)
+    and chart.temperature_at(pressure) is :in_range(end)
+    and (end - start).abs()
+      <= (chart.point(step + 1).temperature - chart.point(step).temperature) / 4000.0
+
+  temperature_comes_back(chart, step, start)
+  if chart.pressure_at(start) is :in_range(there)
+      and chart.temperature_at(there) is :in_range(back) {
+    column.reading_back_is_near(chart.temperatures, chart.pressures, step, start, there, back)
+  }
+}
+
+// An answer is on the straight line: it's as far along its step as the input is, within 1/8,000.
+// A round trip alone wouldn't show that, since a wrong curve can be undone too.
+pub proof fn temperature_is_near_the_line(chart: Table, step: Int, pressure: F32) {
+  require 0 <= step < chart.size() - 1
+  require chart.point(step).pressure <= pressure <= chart.point(step + 1).pressure
+
+  spec low = chart.point(step)
+  spec high = chart.point(step + 1)
+
+  claim chart.temperature_at(pressure) is :in_range(temperature)
+    and (
+      fraction_of(low.temperature, high.temperature, temperature)
+        - fraction_of(low.pressure, high.pressure, pressure)
+    ).abs() <= 1.0 / 8000.0
+
+  pressure_comes_back(chart, step, pressure)
+  if chart.temperature_at(pressure) is :in_range(found) {
+    column.reading_keeps_fraction(chart.pressures, chart.temperatures, step, pressure, found)
+  }
+}
+
+pub proof fn pressure_is_near_the_line(chart: Table, step: Int, temperature: F32) {
+  require 0 <= step < chart.size() - 1
+  require chart.point(step).temperature <= temperature <= chart.point(step + 1).temperature
+
+  spec low = chart.point(step)
+  spec high = chart.point(step + 1)
+
+  claim chart.pressure_at(temperature) is :in_range(pressure)
+    and (
+      fraction_of(low.pressure, high.pressure, pressure)
+        - fraction_of(low.temperature, high.temperature, temperature)
+    ).abs() <= 1.0 / 8000.0
+
+  temperature_comes_back(chart, step, temperature)
+  if chart.pressure_at(temperature) is :in_range(found) {
+    column.reading_keeps_fraction(chart.temperatures, chart.pressures, step, temperature, found)
+  }
+}
+
 // A line that's no warmer than a point, at that point's pressure or more, may have liquid in it. A
 // positive superheat there would tell a technician that the compressor was safe.
 pub proof fn wet_line_shows_no_superheat(chart: Table, i: Int, pressure: F32, line: F32) {

@@ -8,7 +8,7 @@ part laws
 
 import half { F16 }
 import ./answer
-import ./column { is_column, is_on_line, is_read_from, look_up }
+import ./column { fraction_of, is_column, is_on_line, is_read_from, look_up }
 import ./refusal { find_flaws, is_in_order, is_true_of, names_every_fault, survives_rounding }
 
 pub type Answer = answer.Answer

@@ -26,6 +26,14 @@ test "on a real curve, a round trip comes back within 0.001 kPa" {
   }
 }
 
+test "on a real curve, a round trip from a temperature comes back within 0.0001 °C" {
+  for hundredths in -4000..=7000 {
+    start = F32(hundredths) / 100.0
+    pressure = r134a.pressure_at(start).value() else panic("{start} is in range")
+    expect r134a.temperature_at(pressure) is :in_range(end) and (end - start).abs() <= 0.0001
+  }
+}
+
 test "with a point every 10 °C, the points that were left out are found within 0.6 °C" {
   points = r134a_points()
   coarse = Table(List.filled_by(12, i => points[2 * i]))

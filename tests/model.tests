@@ -152,3 +152,72 @@ test "temperatures never fall, and each leads back to the step that it came from
     expect pressures.all(p => (p > start or p <= end) and (p < start or p >= end))
   }
 }
+
+// Checks a round trip from every step that holds `start`. `x` is the starting quantity.
+fn expect_back_near(xs: [F32], ys: [F32], start: F32, end: F32) {
+  for i in 1..xs.size {
+    if xs[i - 1] <= start <= xs[i] {
+      (width, height) = (F64(xs[i]) - xs[i - 1], F64(ys[i]) - ys[i - 1])
+      miss = (F64(end) - start).abs()
+      expect miss <= width / 4000.0
+
+      // A wide step does far better: each lookup is within the model's tolerance, and the slope
+      // scales the first one's error.
+      x_scale = F64(max(xs[i - 1].abs(), xs[i].abs()))
+      y_scale = F64(max(ys[i - 1].abs(), ys[i].abs()))
+      expect miss <= 1e-6 * (x_scale + y_scale * width / height)
+    }
+  }
+}
+
+fn expect_round_trips_near(edit rng: random.Rng, pressures: [F32], temperatures: [F32]) {
+  chart = Table(paired(pressures, temperatures))
+  for start in probes(edit rng, pressures) {
+    if pressures[0] <= start <= pressures[pressures.size - 1] {
+      end = value_of(chart.pressure_at(value_of(chart.temperature_at(start))))
+      expect_back_near(pressures, temperatures, start, end)
+    }
+  }
+
+  for start in probes(edit rng, temperatures) {
+    if temperatures[0] <= start <= temperatures[temperatures.size - 1] {
+      end = value_of(chart.temperature_at(value_of(chart.pressure_at(start))))
+      expect_back_near(temperatures, pressures, start, end)
+    }
+  }
+}
+
+// Halves that are all neighbors, so every step is as narrow as a step can be.
+fn crowded_column(edit rng: random.Rng, size: Size) -> List<F32> {
+  first = rng.below(2 * top_rank + 2 - size) - top_rank
+  List.filled_by(size, i => half_at(first + i))
+}
+
+fn any_column(edit rng: random.Rng, size: Size) -> List<F32> {
+  if rng.below(2) == 0 { sound_column(edit rng, size) } else { crowded_column(edit rng, size) }
+}
+
+test "a round trip from either side comes back near its start" (seed: Int, size: PointCount) {
+  var rng = random.new(seed)
+  pressures = any_column(edit rng, size)
+  temperatures = any_column(edit rng, size)
+  expect_round_trips_near(edit rng, pressures, temperatures)
+}
+
+test "a round trip comes back near its start on the flattest and steepest steps" {
+  steps: List<List<F32>> = [
+    [-65_504.0, 65_504.0],
+    [65_472.0, 65_504.0],
+    [2047.0, 2048.0],
+    [-2048.0, -2047.0],
+    [0.0, half_at(1)],
+    [-65_504.0, half_at(-1)],
+  ]
+
+  var rng = random.new(1)
+  for pressures in steps {
+    for temperatures in steps {
+      for _ in 0..100 { expect_round_trips_near(edit rng, pressures, temperatures) }
+    }
+  }
+}

@@ -1,0 +1,108 @@
+// Proves how far apart half-precision numbers are, which limits the error of a lookup. None of this
+// is compiled.
+
+import half { F16 }
+
+// A step that's wide next to its ends, so that rounding an F32 inside it moves that by very little
+// of the step.
+pub spec fn is_wide_step(low: F32, high: F32) -> Bool {
+  -65_504.0 <= low < high <= 65_504.0
+    and high - low >= 4e-8
+    and low.abs() <= 2050.0 * (high - low)
+    and high.abs() <= 2050.0 * (high - low)
+}
+
+pub proof fn halves_make_wide_steps(low: F16, high: F16) {
+  require -65_504.0 <= low.to_f32() < high.to_f32() <= 65_504.0
+
+  claim is_wide_step(low.to_f32(), high.to_f32())
+
+  (a, b) = (rank_of(low), rank_of(high))
+  has_its_rank(low)
+  has_its_rank(high)
+  if b <= a { ranks_rise(b, a) }
+  ranks_rise(a + 1, b)
+  next_is_apart(a)
+  apart_is_wide(low.to_f32(), high.to_f32())
+}
+
+// Halves have 11 significant bits, and no bit below 2^-24, which is about 6e-8.
+spec fn is_apart(low: F32, high: F32) -> Bool {
+  low < high and low + max(low.abs() / 2048.0, 5e-8) <= high
+}
+
+proof fn apart_is_wide(low: F32, high: F32) {
+  require -65_504.0 <= low, high <= 65_504.0, is_apart(low, high)
+
+  claim is_wide_step(low, high)
+}
+
+// A rank counts finite halves from zero, in either direction. This is the rank of 65,504.
+const top_rank = 0x7bff
+const sign_bit = 0x8000
+
+spec fn rank_of(number: F16) -> Int { rank_of_bits(Int(number.bits())) }
+
+spec fn rank_of_bits(bits: Int) -> Int {
+  if bits < sign_bit { bits } else { sign_bit - bits }
+}
+
+spec fn bits_of_rank(rank: Int) -> Int {
+  if rank >= 0 { rank } else { sign_bit - rank }
+}
+
+spec fn at_rank(rank: Int) -> F32 { at_bits(bits_of_rank(rank)) }
+
+spec fn at_bits(bits: Int) -> F32 {
+  if 0 <= bits <= 0xffff { F16.from_bits(u16(bits)).to_f32() } else { 0.0 }
+}
+
+// What the proofs need of one bit pattern: it isn't finite, or it's apart from the next half up.
+spec fn is_spaced(bits: Int) -> Bool {
+  rank = rank_of_bits(bits)
+  if rank.abs() > top_rank { return not (-65_504.0 <= at_bits(bits) <= 65_504.0) }
+  at_bits(bits) == at_rank(rank)
+    and (rank == top_rank or is_apart(at_rank(rank), at_rank(rank + 1)))
+}
+
+// The prover has no formula for a half's value, but it can work one out. So it tries all 65,536.
+proof fn row_is_spaced(high_byte: u8) {
+  claim every low_byte in 0..256 { is_spaced(256 * high_byte + low_byte) } by { cases high_byte }
+}
+
+proof fn pattern_is_spaced(bits: Int) {
+  require 0 <= bits <= 0xffff
+
+  claim is_spaced(bits)
+
+  row_is_spaced(u8(bits / 256))
+  prove is_spaced(256 * (bits / 256) + bits % 256)
+}
+
+proof fn has_its_rank(number: F16) {
+  require -65_504.0 <= number.to_f32() <= 65_504.0
+
+  claim rank_of(number).abs() <= top_rank and number.to_f32() == at_rank(rank_of(number))
+
+  pattern_is_spaced(Int(number.bits()))
+}
+
+proof fn next_is_apart(rank: Int) {
+  require -top_rank <= rank < top_rank
+
+  claim is_apart(at_rank(rank), at_rank(rank + 1))
+
+  pattern_is_spaced(bits_of_rank(rank))
+}
+
+proof fn ranks_rise(low: Int, high: Int) {
+  require -top_rank <= low <= high <= top_rank
+  decreases high - low
+
+  claim low == high or at_rank(low) < at_rank(high)
+
+  if low < high {
+    ranks_rise(low, high - 1)
+    next_is_apart(high - 1)
+  }
+}
