@@ -10,7 +10,7 @@
 3. An input outside the table is reported as out of range, and is never extrapolated. An input inside it always gets a value.
 4. A higher pressure never gives a lower temperature, and a higher temperature never gives a lower pressure.
 5. Looking up a temperature and then its pressure lands in the step where it started, within 1/4,000 of that step from the start. So does the reverse trip.
-6. Superheat is the line temperature less the saturation temperature, and subcooling is the reverse.
+6. Superheat is the line temperature less the saturation temperature, and subcooling is the reverse. Neither is ever infinite or -0.
 7. A lookup never allocates, frees, panics or hangs, so it's safe in a meter's loop. Nor does reading its answer, a table's size or one of its points.
 
 ## Other rules

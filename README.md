@@ -57,7 +57,7 @@ These hold for every table and every F32 input, with rounding taken into account
 - A value is on the straight line between those points: it's as far along its step as the input is along its own, to within 1/8,000 of the step.
 - A higher pressure never gives a lower temperature, nor a higher temperature a lower pressure.
 - A round trip, starting from either a pressure or a temperature, stays in range and ends in the step where it began, within 1/4,000 of that step from its start.
-- For a finite line temperature, superheat and subcooling are the differences given above, and pass on the pressure's flag. Any other line temperature gives `:not_a_number`.
+- For a finite line temperature, superheat and subcooling are the differences given above, and pass on the pressure's flag. They never overflow, and are never -0. Any other line temperature gives `:not_a_number`.
 - A line no warmer than one of the points, at that point's pressure or more, never shows positive superheat. A line no colder than one, at its pressure or less, never shows positive subcooling.
 - `is_in_range()` is true, and `value()` gives the answer's number, exactly when the answer is `:in_range`.
 - The four lookups, `is_in_range()`, `value()`, `size()` and `point()` always finish, and never allocate, free or panic, except that `point()` panics on an index that isn't in the table.

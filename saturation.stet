@@ -129,6 +129,8 @@ pub fn Table.superheat(self, pressure: F32, line_temperature: F32) -> Answer {
     result == @temperature_at(pressure)
   }
 
+  claim if result is :in_range(degrees) { degrees.is_finite() and not identical(degrees, -0.0) }
+
   claim never allocates
   claim never frees
   claim never panics
@@ -136,7 +138,7 @@ pub fn Table.superheat(self, pressure: F32, line_temperature: F32) -> Answer {
 
   if not line_temperature.is_finite() { return :not_a_number }
   match @temperature_at(pressure) {
-    :in_range(saturation) => :in_range(line_temperature - saturation)
+    :in_range(saturation) => :in_range(difference(line_temperature, saturation))
     outside => outside
   }
 }
@@ -152,15 +154,25 @@ pub fn Table.subcooling(self, pressure: F32, line_temperature: F32) -> Answer {
     result == @temperature_at(pressure)
   }
 
+  claim if result is :in_range(degrees) { degrees.is_finite() and not identical(degrees, -0.0) }
+
   claim never allocates
   claim never frees
   claim never panics
   claim terminates
 
-  // Negating the superheat would give -0 at saturation, which a meter would show with its sign.
   if not line_temperature.is_finite() { return :not_a_number }
   match @temperature_at(pressure) {
-    :in_range(saturation) => :in_range(saturation - line_temperature)
+    :in_range(saturation) => :in_range(difference(saturation, line_temperature))
     outside => outside
   }
+}
+
+// -0 less 0 is -0, which a meter would show with its sign. Adding 0 changes no other number.
+fn difference(a: F32, b: F32) -> F32 {
+  claim if a.is_finite() and b.is_finite() { result == a - b and not identical(result, -0.0) }
+  claim if a.is_finite() and -65_504.0 <= b <= 65_504.0 { result.is_finite() }
+  claim if b.is_finite() and -65_504.0 <= a <= 65_504.0 { result.is_finite() }
+
+  a - b + 0.0
 }

@@ -1,4 +1,5 @@
-import ./helpers { small_table, value_of }
+import saturation { Table }
+import ./helpers { points_of, small_table, value_of }
 
 // The small table's saturation temperature is -10 at a pressure of 110, and 15 at 400.
 
@@ -15,6 +16,13 @@ test "subcooling is how far the line is below saturation" {
 test "a saturated line reads 0, and not -0" {
   expect value_of(small_table().superheat(400.0, 15.0)).bits() == 0
   expect value_of(small_table().subcooling(400.0, 15.0)).bits() == 0
+}
+
+test "a saturated line reads 0 even if the sensor or the table has -0" {
+  expect value_of(small_table().superheat(190.0, -0.0)).bits() == 0
+
+  chart = Table(points_of([(30.0, -20.0), (190.0, -0.0)]))
+  expect value_of(chart.subcooling(190.0, 0.0)).bits() == 0
 }
 
 test "a pressure outside the table is flagged" {
