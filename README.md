@@ -49,7 +49,7 @@ demo/main.stet is a fuller program, which makes its table a constant, as firmwar
 
 ## What's proved
 These hold for every table and every F32 input, with rounding taken into account.
-- A table rises strictly in both pressure and temperature, and holds your points as std's `half` rounds them.
+- A table rises strictly in both pressure and temperature, and holds your points as std's `half` rounds them. A value between -65,504 and 65,504 moves by at most 1/2,000 of itself, plus 3e-8.
 - Data is accepted exactly when it has two or more points, which fit and rise strictly after rounding.
 - A refusal gives the true count of too few points, or else names every offending point with its value as you supplied it. Each flaw is true and is given once, with the pressures' first, and in the order of the points.
 - Building a table always finishes, and never panics.

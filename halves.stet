@@ -1,7 +1,14 @@
-// Proves how far apart half-precision numbers are, which limits the error of a lookup. None of this
-// is compiled.
+// Proves how far rounding to half precision moves a number, and how far apart halves are, which
+// limits the error of a lookup. None of this is compiled.
 
 import half { F16 }
+
+// std says nothing to a proof about rounding a number beyond the largest half.
+pub spec fn is_near(held: F32, given: F32) -> Bool {
+  if given.abs() <= 65_504.0 { (held - given).abs() <= given.abs() / 2000.0 + 3e-8 } else { true }
+}
+
+pub proof fn rounding_is_near(given: F32) { claim is_near(F16.from_f32(given).to_f32(), given) }
 
 // A step that's wide next to its ends, so that rounding an F32 inside it moves that by very little
 // of the step.

@@ -9,6 +9,7 @@ part laws
 import half { F16 }
 import ./answer
 import ./column { fraction_of, is_column, is_on_line, is_read_from, look_up }
+import ./halves { is_near }
 import ./refusal { find_flaws, is_in_order, is_true_of, names_every_fault, survives_rounding }
 
 pub type Answer = answer.Answer
@@ -40,6 +41,14 @@ pub fn Table.new(points: [Point]) -> Table fails Refusal {
     }
   }
 
+  // Rounding never moves a point far from where the caller put it.
+  claim if succeeds {
+    every i, point in points {
+      is_near(result.point(i).pressure, point.pressure)
+        and is_near(result.point(i).temperature, point.temperature)
+    }
+  }
+
   // A refusal gives the true reason, and names every offending point once and no other.
   claim (fails :too_few_points(_)) == (points.size < 2)
   claim if fails :too_few_points(count) { count == points.size }
@@ -64,6 +73,14 @@ pub fn Table.new(points: [Point]) -> Table fails Refusal {
   temperatures = points.map(point => point.temperature)
   flaws = find_flaws(:pressure, pressures) + find_flaws(:temperature, temperatures)
   if not flaws.is_empty() { fail :flawed(flaws) }
+
+  prove every point in points {
+    is_near(F16.from_f32(point.pressure).to_f32(), point.pressure)
+      and is_near(F16.from_f32(point.temperature).to_f32(), point.temperature)
+  } by {
+    halves.rounding_is_near(point.pressure)
+    halves.rounding_is_near(point.temperature)
+  }
 
   Table {
     pressures: pressures.map(value => F16.from_f32(value)),
