@@ -42,3 +42,20 @@ test "with a point every 10 °C, the points that were left out are found within 
       and (found - points[i].temperature).abs() <= 0.6
   }
 }
+
+// The furthest that a table of every `stride`th point up to 60 °C is from the points inside it.
+fn worst_miss(stride: Int) -> F32 {
+  points = r134a_points()
+  coarse = Table(List.filled_by(20 / stride + 1, i => points[stride * i]))
+  var worst = F32(0)
+  for point in points[1..20] {
+    found = coarse.temperature_at(point.pressure).value() else panic("{point} is in range")
+    worst = max(worst, (found - point.temperature).abs())
+  }
+
+  worst
+}
+
+test "halving the spacing from 20 °C to 10 °C cuts the error to about a quarter" {
+  expect 0.2 <= worst_miss(2) / worst_miss(4) <= 0.3
+}
