@@ -125,9 +125,11 @@ pub proof fn reading_keeps_fraction(from: [F16], to: [F16], step: Int, x: F32, y
 
   (x0, x1) = (from[step].to_f32(), from[step + 1].to_f32())
   (y0, y1) = (to[step].to_f32(), to[step + 1].to_f32())
+
+  // The step is wide in both columns.
   halves_make_wide_steps(from[step], from[step + 1])
   halves_make_wide_steps(to[step], to[step + 1])
-  prove if x < x1 { y == line(x0, x1, y0, y1, x) } else { y == y1 }
+
   line_keeps_fraction(x0, x1, y0, y1, x, y)
 }
 
@@ -164,10 +166,11 @@ pub proof fn reading_back_is_near(from: [F16], to: [F16], step: Int, start: F32,
 
   (x0, x1) = (from[step].to_f32(), from[step + 1].to_f32())
   (y0, y1) = (to[step].to_f32(), to[step + 1].to_f32())
-  prove y0 <= y <= y1
-  prove x0 <= end <= x1
+
+  // The step is wide in both columns.
   halves_make_wide_steps(from[step], from[step + 1])
   halves_make_wide_steps(to[step], to[step + 1])
+
   reading_keeps_fraction(from, to, step, start, y)
   reading_keeps_fraction(to, from, step, y, end)
   fraction_is_inside(y0, y1, y)

@@ -83,7 +83,6 @@ proof fn pattern_is_spaced(bits: Int) {
   claim is_spaced(bits)
 
   row_is_spaced(u8(bits / 256))
-  prove is_spaced(256 * (bits / 256) + bits % 256)
 }
 
 proof fn has_its_rank(number: F16) {

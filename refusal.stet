@@ -31,7 +31,6 @@ pub fn find_flaws(quantity: Quantity, values: [F32]) -> List<Flaw> {
     // Stating this makes the proof much quicker.
     invariant every i in 0..index { is_sound_at(values, i) or is_named(flaws, quantity, i) }
     invariant every flaw in flaws { quantity_of(flaw) == quantity and blamed(flaw) < index }
-    invariant is_in_order(flaws)
 
     if flaw_at(quantity, values, index) is some(flaw) { flaws.push(flaw) }
   }

@@ -78,6 +78,7 @@ pub fn Table.new(points: [Point]) -> Table fails Refusal {
     is_near(F16.from_f32(point.pressure).to_f32(), point.pressure)
       and is_near(F16.from_f32(point.temperature).to_f32(), point.temperature)
   } by {
+    // Each quantity is rounded by itself.
     halves.rounding_is_near(point.pressure)
     halves.rounding_is_near(point.temperature)
   }
