@@ -156,7 +156,7 @@ pub fn Table.superheat(self, pressure: F32, line_temperature: F32) -> Answer {
 
   if not line_temperature.is_finite() { return :not_a_number }
   match @temperature_at(pressure) {
-    :in_range(saturation) => :in_range(difference(line_temperature, saturation))
+    :in_range(saturation) => :in_range(degrees_above(saturation, line_temperature))
     outside => outside
   }
 }
@@ -181,16 +181,27 @@ pub fn Table.subcooling(self, pressure: F32, line_temperature: F32) -> Answer {
 
   if not line_temperature.is_finite() { return :not_a_number }
   match @temperature_at(pressure) {
-    :in_range(saturation) => :in_range(difference(saturation, line_temperature))
+    :in_range(saturation) => :in_range(degrees_below(saturation, line_temperature))
     outside => outside
   }
 }
 
-// -0 less 0 is -0, which a meter would show with its sign. Adding 0 changes no other number.
-fn difference(a: F32, b: F32) -> F32 {
-  claim if a.is_finite() and b.is_finite() { result == a - b and not identical(result, -0.0) }
-  claim if a.is_finite() and -65_504.0 <= b <= 65_504.0 { result.is_finite() }
-  claim if b.is_finite() and -65_504.0 <= a <= 65_504.0 { result.is_finite() }
+// -0 less 0 is -0, which a meter would show with its sign. These two avoid that by settling the
+// sign of a line at zero, which takes no time, since it needn't wait for the lookup.
+fn degrees_above(saturation: F32, line: F32) -> F32 {
+  proved require -65_504.0 <= saturation <= 65_504.0 and line.is_finite()
 
-  a - b + 0.0
+  claim result == line - saturation
+  claim result.is_finite() and not identical(result, -0.0)
+
+  (line + 0.0) - saturation
+}
+
+fn degrees_below(saturation: F32, line: F32) -> F32 {
+  proved require -65_504.0 <= saturation <= 65_504.0 and line.is_finite()
+
+  claim result == saturation - line
+  claim result.is_finite() and not identical(result, -0.0)
+
+  saturation - -(0.0 - line)
 }
