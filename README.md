@@ -51,10 +51,10 @@ demo/main.stet is a fuller program, which makes its table a constant, as firmwar
 These hold for every table and every F32 input, with rounding taken into account.
 - A table rises strictly in both pressure and temperature, and holds your points as std's `half` rounds them. A value between -65,504 and 65,504 moves by at most 1/2,000 of itself, plus 3e-8.
 - Data is accepted exactly when it has two or more points, which fit and rise strictly after rounding.
-- A refusal gives the true count of too few points, or else names every offending point with its value as you supplied it. Each flaw is true and is given once, with the pressures' first, and in the order of the points.
+- A refusal gives the true count of too few points, or else names every offending point with its value as you supplied it. Each flaw is true and is given once, in the order of the points, with those in the pressures first.
 - Building a table always finishes, and never panics.
 - A lookup has a value exactly when its input is between the table's ends, and otherwise says rightly whether it was below, above or a NaN. The value is exact at a point, and stays between the neighboring points elsewhere.
-- A value is on the straight line between those points: it's as far along its step as the input is along its own, to within 1/8,000 of the step.
+- A value is near the straight line between those points: it's as far along its step as the input is along its own, to within 1/8,000 of the step.
 - A higher pressure never gives a lower temperature, nor a higher temperature a lower pressure.
 - A round trip, starting from either a pressure or a temperature, stays in range and ends in the step where it began, within 1/4,000 of that step from its start.
 - For a finite line temperature, superheat and subcooling are the differences given above, and pass on the pressure's flag. They never overflow, and are never -0. Any other line temperature gives `:not_a_number`.
@@ -62,10 +62,16 @@ These hold for every table and every F32 input, with rounding taken into account
 - `is_in_range()` is true, and `value()` gives the answer's number, exactly when the answer is `:in_range`.
 - The four lookups, `is_in_range()`, `value()`, `size()` and `point()` always finish, and never allocate, free or panic, except that `point()` panics on an index that isn't in the table.
 
+## Where the proofs stop
+- They assume std's claims, including those about `half`, and that memory doesn't run out while a table is built.
+- The limits on error are measured from the rounded points and the straight lines between them, and in F32 arithmetic. Nothing checks that your points are a real refrigerant's.
+- That a call never allocates or frees is checked by the compiler in this package's own native build. To have it checked in your program, put `claim never allocates` and `claim never frees` on your loop. A JavaScript build doesn't check them.
+- The index given to `point()` is checked at run time, unless the compiler proves it in your code.
+
 ## What's only tested
 - That rounding picks the nearest half, which is tried on both sides of every halfway point.
 - How a refusal is worded.
 - That a table takes four bytes a point, plus at most 256 whatever its size. Building one needs eight more a point, until it returns.
 - That a value is within a millionth of the exact straight line, measured against the larger of its step's ends. On a wide step that's much closer than what's proved, and so is a round trip. On the demo's R-134a, one comes back within 0.001 kPa or 0.0001 °C.
-- How close a value is to the real curve of R-134a.
+- How close a coarse table comes to the demo's figures for R-134a, and how that improves with closer points.
 - The example and the refusal above, which test/readme.sh builds and runs as a user would.
