@@ -38,6 +38,8 @@ Numbers are F32. The four lookups return an `Answer`, whose case is the range fl
 
     the pressures of points 0 and 1 (2015.5 and 2016.4) both round to 2016
 
+Many flaws make a long message, and a log line stops at about 1,000 bytes. So does the error from a `main` that fails, as the one above would. To see every flaw, catch the refusal and pass `"{refusal}"` to `Console.print`, as the demo does.
+
 demo/main.stet is a fuller program, which makes its table a constant, as firmware would. Build it with `stet build demo/main.stet -o tmp/demo`. bench/main.stet times the calls. On one x86-64 machine a lookup took 17 ns with 24 points, and 54 ns with 63,487, the most that half precision allows.
 
 ## Choosing the points
@@ -70,7 +72,7 @@ These hold for every table and every F32 input, with rounding taken into account
 
 ## What's only tested
 - That rounding picks the nearest half, which is tried on both sides of every halfway point.
-- How a refusal is worded.
+- How a refusal is worded, and that its message has every flaw.
 - That a table takes four bytes a point, plus at most 256 whatever its size. Building one needs eight more a point, until it returns.
 - That a value is within a millionth of the exact straight line, measured against the larger of its step's ends. On a wide step that's much closer than what's proved, and so is a round trip. On the demo's R-134a, one comes back within 0.001 kPa or 0.0001 °C.
 - How close a coarse table comes to the demo's figures for R-134a, and how that improves with closer points.

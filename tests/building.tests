@@ -74,6 +74,24 @@ test "a refusal's message names each offending point" {
   expect message_for([(2048.2, 5.0), (2048.9, 4.0)]) == "{merged}; {falling}"
 }
 
+test "a long refusal's message has every flaw, of every kind and in both quantities" {
+  block: List<F32> = [2048.25, 2048.75, 5.0, 70_000.0]
+  values = List.filled_by(400, i => block[i % 4])
+
+  var expected = List<Text>()
+  for name in ["pressure", "temperature"] {
+    for i in 0..400 by 4 {
+      expected.extend([
+        "the {name}s of points {i} and {i + 1} (2048.25 and 2048.75) both round to 2048",
+        "the {name}s of points {i + 1} and {i + 2} (2048.75 and 5) don't rise",
+        "the {name} of point {i + 3} (70000) doesn't fit in half precision",
+      ])
+    }
+  }
+
+  expect message_for(values.map(value => (value, value))) == expected.join("; ")
+}
+
 test "the largest table keeps every half exactly" {
   points = every_half()
   chart = Table(points)
