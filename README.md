@@ -62,7 +62,7 @@ These hold for every table and every F32 input, with rounding taken into account
 - For a finite line temperature, superheat and subcooling are the differences given above, and pass on the pressure's flag. They never overflow, and are never -0. Any other line temperature gives `:not_a_number`.
 - A line no warmer than one of the points, at that point's pressure or more, never shows positive superheat. A line no colder than one, at its pressure or less, never shows positive subcooling.
 - `is_in_range()` is true, and `value()` gives the answer's number, exactly when the answer is `:in_range`.
-- The four lookups, `is_in_range()`, `value()`, `size()` and `point()` always finish, and never allocate, free or panic, except that `point()` panics on an index that isn't in the table.
+- The four lookups, `is_in_range()`, `value()`, `size()` and `point()` always finish, and never allocate, free or panic, as long as `point()` is given an index that's in the table.
 
 ## Where the proofs stop
 - They assume std's claims, including those about `half`, and that memory doesn't run out while a table is built.
@@ -73,6 +73,7 @@ These hold for every table and every F32 input, with rounding taken into account
 ## What's only tested
 - That rounding picks the nearest half, which is tried on both sides of every halfway point.
 - How a refusal is worded, and that its message has every flaw.
+- That `point()` panics on an index that isn't in the table.
 - That a table takes four bytes a point, plus at most 256 whatever its size. Building one needs eight more a point, until it returns.
 - That a value is within a millionth of the exact straight line, measured against the larger of its step's ends. On a wide step that's much closer than what's proved, and so is a round trip. On the demo's R-134a, one comes back within 0.001 kPa or 0.0001 °C.
 - How close a coarse table comes to the demo's figures for R-134a, and how that improves with closer points.

@@ -1,5 +1,7 @@
 import saturation { Entry, Flaw, Point, Table }
-import ./helpers { every_half, half_at, points_of, top_rank }
+import sim
+import tasks
+import ./helpers { every_half, half_at, points_of, small_table, top_rank }
 
 fn flaws_of(pairs: [(F32, F32)]) -> List<Flaw> {
   _ = Table(points_of(pairs)) catch :flawed(flaws) { return flaws }
@@ -107,4 +109,12 @@ test "a value just short of halfway to the next half is merged, and one just pas
     expect flaws_of([(low, 0.0), (short, 1.0)]) == [:merged(:pressure, at(0, low), at(1, short))]
     expect flaws_of([(low, 0.0), (past, 1.0)]).is_empty()
   }
+}
+
+// A caller's slip mustn't be answered with some other point.
+test "asking for a point that isn't in the table panics" {
+  sim.allow_panics(1)
+  chart = small_table()
+  index = each(-1, chart.size(), Int.min_value(), Int.max_value())
+  expect tasks.isolated(() => chart.point(index)) fails tasks.StopReport { reason: :panic, .. }
 }
