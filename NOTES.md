@@ -1,7 +1,7 @@
 # Notes
 
 ## Open questions
-- **Is a straight line between points the "monotone interpolation" that's meant?** It's what the package does, because it stays monotone under rounding and its two directions are one curve. A monotone cubic would be closer on a coarse table, so a coarse table needs more points instead.
+- **Is a straight line between points the "monotone interpolation" that's meant?** It's what the package does, because it stays monotone under rounding and its two directions are one curve. But on a real curve it overstates superheat, which is the unsafe side for a compressor: for the demo's R-134a, by 0.5 °C with a point every 10 °C, and by 1.9 °C with one every 20 °C. A monotone cubic would be closer, and would need new proofs. For now a coarse table needs more points instead.
 - **Should the line temperature have to be inside the table too?** For now only the pressure has to be, since only the pressure is looked up. A discharge line is often hotter than any saturation temperature, and its superheat needs no extrapolation.
 
 ## Rules that must always hold

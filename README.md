@@ -46,7 +46,7 @@ demo/main.stet is a fuller program, which makes its table a constant, as firmwar
 - **Use the gauge's own units.** Nothing is converted, so subtract the air's pressure from absolute data first. A vacuum is negative.
 - **Prefer kPa, bar or psi, and °C or °F.** Half precision keeps about three digits, and stops at 65,504, so pascals don't fit. Near room temperature it rounds kelvins by up to 0.125, and °C by less than 0.01.
 - **The range is that of the rounded points,** so an end point's own value can fall just outside it. `point(0)` and `point(size() - 1)` are the exact ends.
-- **Closer points follow the curve better.** For the demo's R-134a, a point every 10 °C is off by up to 0.6 °C between points. Halving the spacing cuts that to about a quarter.
+- **Between points, superheat reads high and subcooling reads low,** because a real curve bends away from the straight line. For the demo's R-134a, a point every 10 °C is off by up to 0.6 °C. Halving the spacing cuts that to about a quarter.
 - **A blend with glide needs two tables:** dew points for superheat, and bubble points for subcooling.
 
 ## What's proved
@@ -76,5 +76,5 @@ These hold for every table and every F32 input, with rounding taken into account
 - That `point()` panics on an index that isn't in the table.
 - That a table takes four bytes a point, plus at most 256 whatever its size. Building one needs eight more a point, until it returns.
 - That a value is within a millionth of the exact straight line, measured against the larger of its step's ends. On a wide step that's much closer than what's proved, and so is a round trip. On the demo's R-134a, one comes back within 0.001 kPa or 0.0001 °C.
-- How close a coarse table comes to the demo's figures for R-134a, and how that improves with closer points.
+- How close a coarse table comes to the demo's figures for R-134a, which way it errs, and how that improves with closer points.
 - The example and the refusal above, which test/readme.sh builds and runs as a user would.

@@ -43,6 +43,17 @@ test "with a point every 10 °C, the points that were left out are found within 
   }
 }
 
+// The README warns of this, since too much superheat hides liquid on its way to the compressor.
+test "between a coarse table's points, a saturated line shows superheat, and negative subcooling" {
+  points = r134a_points()
+  coarse = Table(List.filled_by(12, i => points[2 * i]))
+  for i in 1..points.size by 2 {
+    Point { pressure, temperature } = points[i]
+    expect coarse.superheat(pressure, temperature) is :in_range(above) and 0.2 <= above <= 0.6
+    expect coarse.subcooling(pressure, temperature) is :in_range(below) and -0.6 <= below <= -0.2
+  }
+}
+
 // The furthest that a table of every `stride`th point up to 60 °C is from the points inside it.
 fn worst_miss(stride: Int) -> F32 {
   points = r134a_points()
