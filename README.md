@@ -45,28 +45,29 @@ demo/main.stet is a fuller program, which makes its table a constant, as firmwar
 ## Choosing the points
 - **Use the gauge's own units.** Nothing is converted, so subtract the air's pressure from absolute data first. A vacuum is negative.
 - **Prefer kPa, bar or psi, and °C or °F.** Half precision keeps about three digits, and stops at 65,504, so pascals don't fit. Near room temperature it rounds kelvins by up to 0.125, and °C by less than 0.01.
-- **The range is that of the rounded points,** so an end point's own value can fall just outside it. `point(0)` and `point(size() - 1)` are the exact ends.
+- **The range is that of the rounded points,** so an end point's own value can fall just outside it. In the example above, 248.4 is held as 248.375, so a reading of 248.4 is `:above_range`. Supply a point beyond each end of the range that you need. `point(0)` and `point(size() - 1)` are the exact ends.
 - **Between points, superheat reads high and subcooling reads low,** because a real curve bends away from the straight line. For the demo's R-134a, a point every 10 °C is off by up to 0.6 °C. Halving the spacing cuts that to about a quarter.
 - **A blend with glide needs two tables:** dew points for superheat, and bubble points for subcooling.
 
 ## What's proved
-These hold for every table and every F32 input, with rounding taken into account.
+These hold for every table and every F32 input, with rounding taken into account. A table's points are the rounded ones that `point()` gives, and not the ones that you supplied.
 - A table rises strictly in both pressure and temperature, and holds your points as std's `half` rounds them. A value between -65,504 and 65,504 moves by at most 1/2,000 of itself, plus 3e-8.
 - Data is accepted exactly when it has two or more points, which fit and rise strictly after rounding.
-- A refusal gives the true count of too few points, or else names every offending point with its value as you supplied it. Each flaw is true and is given once, in the order of the points, with those in the pressures first.
+- A refusal gives the true count of too few points, or else names every value that doesn't fit, and every pair of neighbors that fit but don't rise after rounding, with the values as you supplied them. Each flaw is true and is given once, in the order of the points, with those in the pressures first.
 - Building a table always finishes, and never panics.
 - A lookup has a value exactly when its input is between the table's ends, and otherwise says rightly whether it was below, above or a NaN. The value is exact at a point, and stays between the neighboring points elsewhere.
 - A value is near the straight line between those points: it's as far along its step as the input is along its own, to within 1/8,000 of the step.
 - A higher pressure never gives a lower temperature, nor a higher temperature a lower pressure.
 - A round trip, starting from either a pressure or a temperature, stays in range and ends in the step where it began, within 1/4,000 of that step from its start.
 - For a finite line temperature, superheat and subcooling are the differences given above, and pass on the pressure's flag. They never overflow, and are never -0. Any other line temperature gives `:not_a_number`.
-- A line no warmer than one of the points, at that point's pressure or more, never shows positive superheat. A line no colder than one, at its pressure or less, never shows positive subcooling.
+- A line no warmer than one of the table's points, at that point's pressure or more, never shows positive superheat. A line no colder than one, at its pressure or less, never shows positive subcooling.
 - `is_in_range()` is true, and `value()` gives the answer's number, exactly when the answer is `:in_range`.
 - The four lookups, `is_in_range()`, `value()`, `size()` and `point()` always finish, and never allocate, free or panic, as long as `point()` is given an index that's in the table.
 
 ## Where the proofs stop
 - They assume std's claims, including those about `half`, and that memory doesn't run out while a table is built.
-- The limits on error are measured from the rounded points and the straight lines between them, and in F32 arithmetic. Nothing checks that your points are a real refrigerant's.
+- The limits on error are measured from the rounded points and the straight lines between them, and in F32 arithmetic. So a line that's really saturated can show a little superheat or subcooling, even at a point that you supplied: the demo's last one shows 0.01 °C of superheat.
+- Nothing checks that your points are a real refrigerant's, or that a line temperature is believable. A broken probe that reads -1,000 °C still gives `:in_range`.
 - That a call never allocates or frees is checked by the compiler in this package's own native build. To have it checked in your program, put `claim never allocates` and `claim never frees` on your loop. A JavaScript build doesn't check them.
 - The index given to `point()` is checked at run time, unless the compiler proves it in your code.
 
