@@ -1,13 +1,15 @@
-// Half-precision pressure–temperature tables for a refrigerant's saturation curve.
+// Half-precision pressure–temperature tables for a refrigerant's saturation curve, or for the two
+// curves of a blend.
 //
 // A table has no units of its own. Its inputs and answers are in the units of its points.
 
 pub module
 
-part laws
+part blend, laws
 
 import half { F16 }
 import ./answer
+import ./blend_refusal
 import ./column { fraction_of, is_column, is_on_line, is_read_from, look_up }
 import ./halves { is_near }
 import ./refusal { find_flaws, is_in_order, is_true_of, names_every_fault, survives_rounding }
@@ -17,6 +19,9 @@ pub type Refusal = refusal.Refusal
 pub type Flaw = refusal.Flaw
 pub type Entry = refusal.Entry
 pub type Quantity = refusal.Quantity
+pub type Curve = blend_refusal.Curve
+pub type BlendRefusal = blend_refusal.BlendRefusal
+pub type PressureRange = blend_refusal.PressureRange
 
 pub data Point { pressure: F32, temperature: F32 }
 

@@ -1,5 +1,5 @@
 import half { F16 }
-import saturation { Answer, Point, Table }
+import saturation { Answer, Blend, Point, Table }
 
 // Each pair is a pressure and a temperature.
 pub fn points_of(pairs: [(F32, F32)]) -> List<Point> {
@@ -28,3 +28,13 @@ pub fn small_table() -> Table {
 }
 
 pub fn value_of(answer: Answer) -> F32 { answer.value() else panic("expected a value: {answer}") }
+
+pub fn blend_of(bubble: [(F32, F32)], dew: [(F32, F32)]) -> Blend {
+  Blend(points_of(bubble), points_of(dew))
+}
+
+// A made-up chart in psig and °F, whose shared range is 50 to 196.
+pub const a_bubble: List<(F32, F32)> = [(50.0, 20.0), (80.0, 40.0), (120.0, 60.0), (225.0, 100.0)]
+pub const a_dew: List<(F32, F32)> = [(38.0, 20.0), (63.0, 40.0), (97.0, 60.0), (196.0, 100.0)]
+
+pub fn blend_a() -> Blend { blend_of(a_bubble, a_dew) }

@@ -1,5 +1,5 @@
 import bytes
-import saturation { Table }
+import saturation { Blend, Table }
 import sim
 import ./helpers { every_half }
 
@@ -28,4 +28,16 @@ test "building asks for the table's four bytes a point, and eight more to check 
   for size in sizes {
     expect sim.bytes_allocated(() => { _ = Table(points[..size]) }) == (4 + 8) * size
   }
+}
+
+test "a blend takes four bytes a point" {
+  points = every_half()
+  (bubble_size, dew_size) = (each(sizes), each(sizes))
+  (bubble, dew) = (points[..bubble_size], points[..dew_size])
+  size = bubble_size + dew_size
+
+  expect bytes.memory_size(Blend(bubble, dew)) is some(total) and total <= 4 * size + 512
+
+  // This is what its two tables ask for, so it has no other list, and no spare room.
+  expect sim.bytes_allocated(() => { _ = Blend(bubble, dew) }) == (4 + 8) * size
 }

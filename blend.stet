@@ -1,0 +1,49 @@
+// A refrigerant that starts to boil at its bubble point, and finishes at its dew point.
+
+part of saturation
+
+// The tables are private, so that superheat and subcooling can't be read from the wrong one.
+pub type Blend { bubble: Table, dew: Table }
+
+// Rounds each list as a table does. They needn't have the same length, pressures or temperatures.
+pub fn Blend.new(bubble_points: [Point], dew_points: [Point]) -> Blend fails BlendRefusal {
+  bubble = Table(bubble_points) catch refusal { fail :bad_lists(refusal, refusal_of(dew_points)) }
+  dew = Table(dew_points) catch refusal { fail :bad_lists(none, refusal) }
+
+  shared = shared_range(bubble, dew)
+  if shared.low >= shared.high { fail :no_shared_range(range_of(bubble), range_of(dew)) }
+
+  Blend { bubble, dew }
+}
+
+fn refusal_of(points: [Point]) -> Refusal? {
+  _ = Table(points) catch refusal { return refusal }
+  none
+}
+
+fn range_of(chart: Table) -> PressureRange {
+  PressureRange { low: chart.point(0).pressure, high: chart.point(chart.size() - 1).pressure }
+}
+
+// Its low end is above its high end if the tables share no pressure.
+fn shared_range(bubble: Table, dew: Table) -> PressureRange {
+  (a, b) = (range_of(bubble), range_of(dew))
+  PressureRange { low: max(a.low, b.low), high: min(a.high, b.high) }
+}
+
+fn Blend.chart(self, curve: Curve) -> read Table {
+  match curve {
+    :bubble => @bubble
+    :dew => @dew
+  }
+}
+
+// The number of points in a curve, which is at least 2.
+pub fn Blend.size(self, curve: Curve) -> Int { @chart(curve).size() }
+
+// Returns one of a curve's points, after rounding. The first and last are that curve's range.
+pub fn Blend.point(self, curve: Curve, index: Int) -> Point {
+  require 0 <= index < @size(curve)
+
+  @chart(curve).point(index)
+}
