@@ -13,6 +13,10 @@ pub fn Blend.new(bubble_points: [Point], dew_points: [Point]) -> Blend fails Ble
   shared = shared_range(bubble, dew)
   if shared.low >= shared.high { fail :no_shared_range(range_of(bubble), range_of(dew)) }
 
+  crossings = find_crossings(:bubble, bubble_points, bubble, dew)
+    + find_crossings(:dew, dew_points, dew, bubble)
+  if not crossings.is_empty() { fail :curves_cross(crossings) }
+
   Blend { bubble, dew }
 }
 
@@ -29,6 +33,23 @@ fn range_of(chart: Table) -> PressureRange {
 fn shared_range(bubble: Table, dew: Table) -> PressureRange {
   (a, b) = (range_of(bubble), range_of(dew))
   PressureRange { low: max(a.low, b.low), high: min(a.high, b.high) }
+}
+
+// Both curves are straight between their points, so if they cross, a point is on the wrong side.
+fn find_crossings(curve: Curve, supplied: [Point], own: Table, other: Table) -> List<Crossing> {
+  wrong_side: exact.Side = match curve {
+    :bubble => :above
+    :dew => :below
+  }
+
+  var crossings = List<Crossing>()
+  for index, point in supplied {
+    held = own.point(index)
+    side = exact.side_of(other.pressures, other.temperatures, held.pressure, held.temperature)
+    if side == wrong_side { crossings.push(Crossing { curve, index, point }) }
+  }
+
+  crossings
 }
 
 fn Blend.chart(self, curve: Curve) -> read Table {

@@ -1,17 +1,34 @@
 // Says why two lists of points can't become a blend.
 
 import ./refusal { Refusal }
+import ./saturation { Point }
 
 pub type Curve = bubble | dew
 
 // A curve's first and last pressures, after rounding.
 pub data PressureRange { low: F32, high: F32 }
 
+// A point that's on the wrong side of the other curve, with its values as they were supplied.
+pub data Crossing { curve: Curve, index: Int, point: Point }
+
 pub type BlendRefusal =
   // What a table would say of the bubble list and of the dew list. A sound list has none.
   | bad_lists(Refusal?, Refusal?)
   // The bubble range and the dew range share one pressure, or none.
   | no_shared_range(PressureRange, PressureRange)
+  // The bubble points come first, and each list's are in order.
+  | curves_cross(List<Crossing>)
+
+Crossing is Shown {
+  fn text(self) -> Text {
+    fault = match @curve {
+      :bubble => "warmer than the dew curve"
+      :dew => "colder than the bubble curve"
+    }
+
+    "{@curve} point {@index} ({@point.pressure}, {@point.temperature}) is {fault}"
+  }
+}
 
 BlendRefusal is Shown {
   fn text(self) -> Text {
@@ -22,6 +39,7 @@ BlendRefusal is Shown {
         overlap = if do_touch { "only one pressure" } else { "no pressure" }
         "{name_range(:bubble, bubble)} and {name_range(:dew, dew)} share {overlap}"
       }
+      :curves_cross(points) => "the curves cross: " + points.map(point => "{point}").join("; ")
     }
   }
 }

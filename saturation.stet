@@ -11,6 +11,7 @@ import half { F16 }
 import ./answer
 import ./blend_refusal
 import ./column { fraction_of, is_column, is_on_line, is_read_from, look_up }
+import ./exact
 import ./halves { is_near }
 import ./refusal { find_flaws, is_in_order, is_true_of, names_every_fault, survives_rounding }
 
@@ -22,6 +23,7 @@ pub type Quantity = refusal.Quantity
 pub type Curve = blend_refusal.Curve
 pub type BlendRefusal = blend_refusal.BlendRefusal
 pub type PressureRange = blend_refusal.PressureRange
+pub type Crossing = blend_refusal.Crossing
 
 pub data Point { pressure: F32, temperature: F32 }
 

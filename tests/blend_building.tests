@@ -1,11 +1,20 @@
-import saturation { Curve, Entry, Point, PressureRange }
+import saturation { Crossing, Curve, Entry, Point, PressureRange }
 import sim
 import tasks
-import ./helpers { a_bubble, a_dew, blend_a, blend_of }
+import ./helpers { a_bubble, a_dew, blend_a, blend_of, half_at }
 
 fn message_for(bubble: [(F32, F32)], dew: [(F32, F32)]) -> Text {
   _ = blend_of(bubble, dew) catch refusal { return "{refusal}" }
   "accepted"
+}
+
+fn crossings_of(bubble: [(F32, F32)], dew: [(F32, F32)]) -> List<Crossing> {
+  _ = blend_of(bubble, dew) catch :curves_cross(crossings) { return crossings }
+  []
+}
+
+fn crossing(curve: Curve, index: Int, pressure: F32, temperature: F32) -> Crossing {
+  Crossing { curve, index, point: Point { pressure, temperature } }
 }
 
 fn range(low: F32, high: F32) -> PressureRange { PressureRange { low, high } }
@@ -86,4 +95,60 @@ test "the ranges are compared after rounding" {
   expect message_for(bubble, [(79.98, 50.0), (97.0, 60.0)])
     == "the bubble range (50 to 80) and the dew range (80 to 97) share only one pressure"
   expect blend_of(bubble, [(79.96, 50.0), (97.0, 60.0)]) succeeds
+}
+
+test "lists that were swapped are refused, for each of their points in the shared range" {
+  expect crossings_of(a_dew, a_bubble) == [
+    crossing(:bubble, 1, 63.0, 40.0),
+    crossing(:bubble, 2, 97.0, 60.0),
+    crossing(:bubble, 3, 196.0, 100.0),
+    crossing(:dew, 0, 50.0, 20.0),
+    crossing(:dew, 1, 80.0, 40.0),
+    crossing(:dew, 2, 120.0, 60.0),
+  ]
+}
+
+test "a crossing that rounding makes is refused, with the point as it was supplied" {
+  bubble: List<(F32, F32)> = [(2000.0, 0.0), (2400.0, 40.0)]
+  expect crossings_of(bubble, [(2000.0, 0.0), (2201.2, 20.15), (2400.0, 40.0)])
+    == [crossing(:dew, 1, 2201.2, 20.15)]
+}
+
+test "a crossing that rounding removes is accepted" {
+  bubble: List<(F32, F32)> = [(2000.0, 0.0), (2400.0, 40.0)]
+  expect blend_of(bubble, [(2000.0, 0.0), (2200.9, 20.0), (2400.0, 40.0)]) succeeds
+}
+
+test "a point exactly on the other curve is accepted" {
+  straight: List<(F32, F32)> = [(2000.0, 0.0), (2400.0, 40.0)]
+  touching: List<(F32, F32)> = [(2000.0, 0.0), (2200.0, 20.0), (2400.0, 40.0)]
+  expect blend_of(straight, touching) succeeds
+  expect blend_of(touching, straight) succeeds
+  expect blend_of(a_dew, a_dew) succeeds
+}
+
+test "a point that's off the other curve by less than an F64 can tell is judged rightly" {
+  // The long line passes under the short one's first point by about 2^-80 of its own height.
+  tiny = half_at(1)
+  long: List<(F32, F32)> = [(-65_504.0, -65_504.0), (2.0 * tiny, 3.0 * tiny)]
+  short: List<(F32, F32)> = [(tiny, 2.0 * tiny), (2.0 * tiny, 3.0 * tiny)]
+  expect crossings_of(short, long) == [crossing(:bubble, 0, tiny, 2.0 * tiny)]
+  expect blend_of(long, short) succeeds
+}
+
+test "a crossing's message says which way each point is wrong" {
+  warm = "bubble point 1 (80.01, 50.1) is warmer than the dew curve"
+  cold = "dew point 1 (80, 40) is colder than the bubble curve"
+  expect message_for([(50.0, 20.0), (80.01, 50.1)], [(50.0, 30.0), (80.0, 40.0)])
+    == "the curves cross: {warm}; {cold}"
+}
+
+test "a long crossing's message names every point" {
+  cold = List.filled_by(300, i => (F32(i), F32(i)))
+  warm = List.filled_by(300, i => (F32(i), F32(i + 1)))
+  expected = List.filled_by(
+    300,
+    i => "bubble point {i} ({i}, {i + 1}) is warmer than the dew curve",
+  ) + List.filled_by(300, i => "dew point {i} ({i}, {i}) is colder than the bubble curve")
+  expect message_for(warm, cold) == "the curves cross: " + expected.join("; ")
 }
