@@ -68,3 +68,33 @@ pub fn Blend.point(self, curve: Curve, index: Int) -> Point {
 
   @chart(curve).point(index)
 }
+
+// The bubble or dew temperature at a pressure, anywhere in that curve's range.
+pub fn Blend.temperature_at(self, curve: Curve, pressure: F32) -> Answer {
+  chart = @chart(curve)
+  exact.look_up(chart.pressures, chart.temperatures, pressure)
+}
+
+// The bubble or dew pressure at a temperature, anywhere in that curve's range.
+pub fn Blend.pressure_at(self, curve: Curve, temperature: F32) -> Answer {
+  chart = @chart(curve)
+  exact.look_up(chart.temperatures, chart.pressures, temperature)
+}
+
+// How far a vapor line is above the dew temperature. It's negative if the line is below it.
+pub fn Blend.superheat(self, pressure: F32, line_temperature: F32) -> Answer {
+  if not line_temperature.is_finite() { return :not_a_number }
+  match @temperature_at(:dew, pressure) {
+    :in_range(dew) => :in_range(degrees_above(dew, line_temperature))
+    outside => outside
+  }
+}
+
+// How far a liquid line is below the bubble temperature. It's negative if the line is above it.
+pub fn Blend.subcooling(self, pressure: F32, line_temperature: F32) -> Answer {
+  if not line_temperature.is_finite() { return :not_a_number }
+  match @temperature_at(:bubble, pressure) {
+    :in_range(bubble) => :in_range(degrees_below(bubble, line_temperature))
+    outside => outside
+  }
+}

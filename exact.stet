@@ -1,12 +1,18 @@
 // Follows the straight lines of a pair of columns in whole numbers, with no rounding along the way.
+//
+// A table's lookup rounds at each operation, so two curves that touch could give answers in the
+// wrong order. Here an answer is rounded from the exact line, and rounding keeps any order.
 
 import half { F16 }
+import ./answer { Answer }
 
 // A tick is 2^-46, the finest at which the distance between any two halves fits in an Int. Every
 // half is a whole number of ticks, and neighbors are at least 2^22 of them apart.
 const ticks_per_unit = 1 << 46
 
 fn ticks(value: F32) -> Int { Int(F64(value) * F64(ticks_per_unit)) }
+
+fn from_ticks(count: Int) -> F32 { F32(count) / F32(ticks_per_unit) }
 
 // A step of a pair of columns, in ticks.
 data Line { x0: Int, x1: Int, y0: Int, y1: Int }
@@ -23,6 +29,21 @@ fn line_of(from: [F16], to: [F16], step: Int) -> Line {
     y0: ticks(to[step].to_f32()),
     y1: ticks(to[step + 1].to_f32()),
   }
+}
+
+// Finds where `x` lies in one column, and returns the number at that place in the other.
+pub fn look_up(from: [F16], to: [F16], x: F32) -> Answer {
+  if x.is_nan() { return :not_a_number }
+  if x < from[0].to_f32() { return :below_range }
+  if x > from[from.size - 1].to_f32() { return :above_range }
+
+  :in_range(value_at(from, to, x))
+}
+
+// The same, for an `x` that's known to be in range.
+pub fn value_at(from: [F16], to: [F16], x: F32) -> F32 {
+  Line { x0, x1, y0, y1 } = line_of(from, to, step_at(from, x))
+  from_ticks(y0 + Int(i128(ticks(x) - x0) * (y1 - y0) / (x1 - x0)))
 }
 
 pub type Side = below | on | above

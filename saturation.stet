@@ -144,7 +144,7 @@ pub fn Table.pressure_at(self, temperature: F32) -> Answer {
 }
 
 // How far a vapor line is above the saturation temperature at its pressure. It's negative if the
-// line is below it. For a blend with glide, use a table of dew points.
+// line is below it. For a blend with glide, use a Blend.
 pub fn Table.superheat(self, pressure: F32, line_temperature: F32) -> Answer {
   claim if not line_temperature.is_finite() {
     result is :not_a_number
@@ -169,7 +169,7 @@ pub fn Table.superheat(self, pressure: F32, line_temperature: F32) -> Answer {
 }
 
 // How far a liquid line is below the saturation temperature at its pressure. It's negative if the
-// line is above it. For a blend with glide, use a table of bubble points.
+// line is above it. For a blend with glide, use a Blend.
 pub fn Table.subcooling(self, pressure: F32, line_temperature: F32) -> Answer {
   claim if not line_temperature.is_finite() {
     result is :not_a_number

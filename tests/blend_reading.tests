@@ -1,0 +1,97 @@
+import saturation { Answer, Blend, Curve }
+import ./helpers { blend_a, blend_of, every_half, value_of }
+
+fn is_about(answer: Answer, expected: F32) -> Bool {
+  answer is :in_range(value) and (value - expected).abs() <= 0.001
+}
+
+const r134a: List<(F32, F32)> = [(142.0, -5.0), (191.5, 0.0), (248.4, 5.0)]
+
+test "each curve is read in both directions" {
+  expect is_about(blend_a().temperature_at(:bubble, 63.0), 28.667)
+  expect blend_a().temperature_at(:dew, 63.0) == :in_range(40.0)
+  expect blend_a().temperature_at(:bubble, 80.0) == :in_range(40.0)
+  expect blend_a().temperature_at(:dew, 80.0) == :in_range(50.0)
+  expect blend_a().pressure_at(:bubble, 40.0) == :in_range(80.0)
+  expect blend_a().pressure_at(:dew, 40.0) == :in_range(63.0)
+}
+
+test "each curve is read over its whole range, and no further" {
+  blend = blend_a()
+  curve = each(Curve.all)
+  (first, last) = (blend.point(curve, 0), blend.point(curve, 3))
+  for end in [first, last] {
+    expect blend.temperature_at(curve, end.pressure) == :in_range(end.temperature)
+    expect blend.pressure_at(curve, end.temperature) == :in_range(end.pressure)
+  }
+
+  expect blend.temperature_at(curve, first.pressure.nextafter(0.0)) == :below_range
+  expect blend.temperature_at(curve, last.pressure.nextafter(999.0)) == :above_range
+  expect blend.pressure_at(curve, first.temperature.nextafter(0.0)) == :below_range
+  expect blend.pressure_at(curve, last.temperature.nextafter(999.0)) == :above_range
+  expect blend.temperature_at(curve, F32.nan()) == :not_a_number
+  expect blend.pressure_at(curve, F32.nan()) == :not_a_number
+}
+
+test "superheat is from the dew curve, and subcooling from the bubble curve" {
+  expect blend_a().superheat(63.0, 50.0) == :in_range(10.0)
+  expect is_about(blend_a().subcooling(63.0, 50.0), -21.333)
+  expect blend_a().superheat(80.0, 45.0) == :in_range(-5.0)
+  expect blend_a().subcooling(80.0, 45.0) == :in_range(-5.0)
+  expect is_about(blend_of(r134a, r134a).superheat(200.0, 8.0), 7.253)
+}
+
+test "superheat and subcooling each need only their own curve" {
+  expect is_about(blend_a().superheat(44.0, 30.0), 5.2)
+  expect blend_a().subcooling(44.0, 30.0) == :below_range
+  expect is_about(blend_a().subcooling(210.0, 85.0), 9.286)
+  expect blend_a().superheat(210.0, 85.0) == :above_range
+}
+
+test "a line temperature that isn't finite is flagged, whatever the pressure" {
+  line = each(F32.nan(), F32.infinity(), -F32.infinity())
+  pressure = each(F32(44), F32(80), F32(210))
+  expect blend_a().superheat(pressure, line) == :not_a_number
+  expect blend_a().subcooling(pressure, line) == :not_a_number
+}
+
+test "a saturated line reads 0, and not -0" {
+  blend = blend_of(r134a, r134a)
+  line = each(F32(0), -F32(0))
+  expect value_of(blend.superheat(191.5, line)).bits() == 0
+  expect value_of(blend.subcooling(191.5, line)).bits() == 0
+}
+
+// Two plain tables of these points give a dew temperature below the bubble temperature.
+test "curves on one line agree at every pressure, though one has more points" {
+  straight: List<(F32, F32)> = [(2000.0, 0.0), (2400.0, 40.0)]
+  touching: List<(F32, F32)> = [(2000.0, 0.0), (2200.0, 20.0), (2400.0, 40.0)]
+  blend = blend_of(straight, touching)
+
+  var pressure = F32(2000)
+  while pressure <= 2400.0 {
+    expect blend.temperature_at(:dew, pressure) == blend.temperature_at(:bubble, pressure)
+    pressure = pressure.nextafter(9999.0)
+  }
+}
+
+test "a point is exact, even where it touches a far taller step of the other curve" {
+  tall: List<(F32, F32)> = [(-60_000.0, -60_000.0), (60_000.0, 60_000.0)]
+  short: List<(F32, F32)> = [(0.001, 0.001), (0.002, 0.002), (0.003, 0.003)]
+  blend = blend_of(tall, short)
+  point = blend.point(:dew, each(0..3))
+  expect blend.temperature_at(each(Curve.all), point.pressure) == :in_range(point.temperature)
+}
+
+test "the largest blend finds every point and every midpoint" {
+  points = every_half()
+  blend = Blend(points, points)
+  curve = each(Curve.all)
+  for index, point in points {
+    expect blend.temperature_at(curve, point.pressure) == :in_range(point.temperature)
+    if points.get(index + 1) is some(next) {
+      middle = (point.temperature + next.temperature) / 2.0
+      expect blend.pressure_at(curve, middle) == :in_range(middle)
+    }
+  }
+}
