@@ -24,3 +24,16 @@ pub fn Answer.value(self) -> F32? {
 
   if self is :in_range(value) { value } else { none }
 }
+
+// What's in a line. A saturated line has both liquid and vapor, or is just about to.
+pub type State = liquid | saturated | vapor
+
+// An answer that holds a state in place of a number.
+pub type StateAnswer = in_range(State) | below_range | above_range | not_a_number
+
+pub fn StateAnswer.is_in_range(self) -> Bool { self is :in_range(_) }
+
+// The state, or none if the input wasn't in range.
+pub fn StateAnswer.value(self) -> State? {
+  if self is :in_range(state) { state } else { none }
+}

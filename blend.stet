@@ -98,3 +98,31 @@ pub fn Blend.subcooling(self, pressure: F32, line_temperature: F32) -> Answer {
     outside => outside
   }
 }
+
+// The dew temperature less the bubble temperature, at a pressure that both curves cover.
+pub fn Blend.glide_at(self, pressure: F32) -> Answer {
+  match (@temperature_at(:bubble, pressure), @temperature_at(:dew, pressure)) {
+    (:in_range(bubble), :in_range(dew)) => :in_range(dew - bubble)
+    (:in_range(_), outside) | (outside, _) => outside
+  }
+}
+
+// Halfway between the bubble and dew temperatures, at a pressure that both curves cover.
+pub fn Blend.mean_temperature_at(self, pressure: F32) -> Answer {
+  match (@temperature_at(:bubble, pressure), @temperature_at(:dew, pressure)) {
+    (:in_range(bubble), :in_range(dew)) => :in_range((bubble + dew) / 2.0)
+    (:in_range(_), outside) | (outside, _) => outside
+  }
+}
+
+// What's in a line, at a pressure that both curves cover.
+pub fn Blend.state(self, pressure: F32, line_temperature: F32) -> StateAnswer {
+  match (@superheat(pressure, line_temperature), @subcooling(pressure, line_temperature)) {
+    (:in_range(superheat), :in_range(subcooling)) => :in_range(
+      if superheat > 0.0 { :vapor } else if subcooling > 0.0 { :liquid } else { :saturated }
+    )
+    (:not_a_number, _) | (_, :not_a_number) => :not_a_number
+    (:below_range, _) | (_, :below_range) => :below_range
+    (:above_range, _) | (_, :above_range) => :above_range
+  }
+}

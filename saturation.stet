@@ -16,6 +16,8 @@ import ./halves { is_near }
 import ./refusal { find_flaws, is_in_order, is_true_of, names_every_fault, survives_rounding }
 
 pub type Answer = answer.Answer
+pub type State = answer.State
+pub type StateAnswer = answer.StateAnswer
 pub type Refusal = refusal.Refusal
 pub type Flaw = refusal.Flaw
 pub type Entry = refusal.Entry

@@ -1,4 +1,4 @@
-import saturation { Answer, Blend, Curve }
+import saturation { Answer, Blend, Curve, State }
 import ./helpers { blend_a, blend_of, every_half, value_of }
 
 fn is_about(answer: Answer, expected: F32) -> Bool {
@@ -53,6 +53,7 @@ test "a line temperature that isn't finite is flagged, whatever the pressure" {
   pressure = each(F32(44), F32(80), F32(210))
   expect blend_a().superheat(pressure, line) == :not_a_number
   expect blend_a().subcooling(pressure, line) == :not_a_number
+  expect blend_a().state(pressure, line) == :not_a_number
 }
 
 test "a saturated line reads 0, and not -0" {
@@ -71,6 +72,7 @@ test "curves on one line agree at every pressure, though one has more points" {
   var pressure = F32(2000)
   while pressure <= 2400.0 {
     expect blend.temperature_at(:dew, pressure) == blend.temperature_at(:bubble, pressure)
+    expect value_of(blend.glide_at(pressure)).bits() == 0
     pressure = pressure.nextafter(9999.0)
   }
 }
@@ -94,4 +96,58 @@ test "the largest blend finds every point and every midpoint" {
       expect blend.pressure_at(curve, middle) == :in_range(middle)
     }
   }
+}
+
+test "glide is the gap between the curves, and the mean is halfway across it" {
+  expect is_about(blend_a().glide_at(63.0), 11.333)
+  expect is_about(blend_a().mean_temperature_at(63.0), 34.333)
+  expect is_about(blend_a().mean_temperature_at(50.0), 24.8)
+  expect is_about(blend_a().mean_temperature_at(196.0), 94.476)
+}
+
+test "a pure refrigerant has no glide" {
+  blend = blend_of(r134a, r134a)
+  expect blend.glide_at(200.0) == :in_range(0.0)
+  expect is_about(blend.mean_temperature_at(200.0), 0.747)
+  expect blend.state(200.0, 8.0) == :in_range(:vapor)
+}
+
+test "glide is 0, and not -0, where a dew point of -0 meets a bubble point of 0" {
+  blend = blend_of([(1.0, -1.0), (2.0, 0.0)], [(1.0, -1.0), (2.0, -0.0)])
+  expect value_of(blend.glide_at(2.0)).bits() == 0
+}
+
+test "a line is saturated from the bubble temperature to the dew temperature, and no further" {
+  lines: List<F32> = [39.0, F32(40).nextafter(0.0), 40.0, 45.0, 50.0, F32(50).nextafter(99.0), 51.0]
+  states: List<State> = [:liquid, :liquid, :saturated, :saturated, :saturated, :vapor, :vapor]
+  for i, line in lines { expect blend_a().state(80.0, line) == :in_range(states[i]) }
+
+  expect blend_a().state(63.0, 50.0) == :in_range(:vapor)
+}
+
+test "glide, mean and state need a pressure in the shared range" {
+  blend = blend_a()
+  for below in [-F32.infinity(), 0.0, 44.0, F32(50).nextafter(0.0)] {
+    expect blend.glide_at(below) == :below_range
+    expect blend.mean_temperature_at(below) == :below_range
+    expect blend.state(below, 30.0) == :below_range
+  }
+
+  for above in [F32(196).nextafter(999.0), 210.0, 999.0, F32.infinity()] {
+    expect blend.glide_at(above) == :above_range
+    expect blend.mean_temperature_at(above) == :above_range
+    expect blend.state(above, 85.0) == :above_range
+  }
+
+  expect blend.glide_at(F32.nan()) == :not_a_number
+  expect blend.mean_temperature_at(F32.nan()) == :not_a_number
+  expect blend.state(F32.nan(), 30.0) == :not_a_number
+}
+
+test "only a state that's in range has a value" {
+  inside = blend_a().state(each(F32(50), F32(196)), 0.0)
+  expect inside.is_in_range() and inside.value() == :liquid
+
+  outside = blend_a().state(each(F32(44), F32(210), F32.nan()), 0.0)
+  expect not outside.is_in_range() and outside.value() is none
 }
