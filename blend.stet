@@ -29,10 +29,13 @@ fn range_of(chart: Table) -> PressureRange {
   PressureRange { low: chart.point(0).pressure, high: chart.point(chart.size() - 1).pressure }
 }
 
-// Its low end is above its high end if the tables share no pressure.
-fn shared_range(bubble: Table, dew: Table) -> PressureRange {
-  (a, b) = (range_of(bubble), range_of(dew))
+// Its low end is above its high end if the ranges share no pressure.
+fn overlap(a: PressureRange, b: PressureRange) -> PressureRange {
   PressureRange { low: max(a.low, b.low), high: min(a.high, b.high) }
+}
+
+fn shared_range(bubble: Table, dew: Table) -> PressureRange {
+  overlap(range_of(bubble), range_of(dew))
 }
 
 // Both curves are straight between their points, so if they cross, a point is on the wrong side.
@@ -103,14 +106,6 @@ pub fn Blend.subcooling(self, pressure: F32, line_temperature: F32) -> Answer {
 pub fn Blend.glide_at(self, pressure: F32) -> Answer {
   match (@temperature_at(:bubble, pressure), @temperature_at(:dew, pressure)) {
     (:in_range(bubble), :in_range(dew)) => :in_range(dew - bubble)
-    (:in_range(_), outside) | (outside, _) => outside
-  }
-}
-
-// Halfway between the bubble and dew temperatures, at a pressure that both curves cover.
-pub fn Blend.mean_temperature_at(self, pressure: F32) -> Answer {
-  match (@temperature_at(:bubble, pressure), @temperature_at(:dew, pressure)) {
-    (:in_range(bubble), :in_range(dew)) => :in_range((bubble + dew) / 2.0)
     (:in_range(_), outside) | (outside, _) => outside
   }
 }

@@ -40,7 +40,7 @@ pub fn look_up(from: [F16], to: [F16], x: F32) -> Answer {
 }
 
 // Follows the straight line from (x0, y0) to (x1, y1).
-fn interpolate(x0: F32, x1: F32, y0: F32, y1: F32, x: F32) -> F32 {
+pub fn interpolate(x0: F32, x1: F32, y0: F32, y1: F32, x: F32) -> F32 {
   proved require -65_504.0 <= x0 <= x < x1 <= 65_504.0 and -65_504.0 <= y0 < y1 <= 65_504.0
 
   claim y0 <= result <= y1

@@ -5,12 +5,12 @@
 
 pub module
 
-part blend, laws
+part blend, laws, mean
 
 import half { F16 }
 import ./answer
 import ./blend_refusal
-import ./column { fraction_of, is_column, is_on_line, is_read_from, look_up }
+import ./column { fraction_of, interpolate, is_column, is_on_line, is_read_from, look_up }
 import ./exact
 import ./halves { is_near }
 import ./refusal { find_flaws, is_in_order, is_true_of, names_every_fault, survives_rounding }

@@ -94,6 +94,7 @@ test "the largest blend finds every point and every midpoint" {
     if points.get(index + 1) is some(next) {
       middle = (point.temperature + next.temperature) / 2.0
       expect blend.pressure_at(curve, middle) == :in_range(middle)
+      expect blend.pressure_at_mean(middle) == :in_range(middle)
     }
   }
 }
@@ -150,4 +151,44 @@ test "only a state that's in range has a value" {
 
   outside = blend_a().state(each(F32(44), F32(210), F32.nan()), 0.0)
   expect not outside.is_in_range() and outside.value() is none
+}
+
+test "a wanted mean gives the pressure that has it" {
+  expect blend_a().pressure_at_mean(45.0) == :in_range(80.0)
+  expect is_about(blend_a().pressure_at_mean(40.0), 72.031)
+  expect is_about(blend_a().pressure_at_mean(24.8), 50.0)
+  expect is_about(blend_a().pressure_at_mean(94.476), 195.999)
+  expect blend_of(r134a, r134a).pressure_at_mean(0.0) == :in_range(191.5)
+}
+
+test "a wanted mean has to be between the means at the shared range's ends" {
+  blend = blend_a()
+  coldest = value_of(blend.mean_temperature_at(50.0))
+  warmest = value_of(blend.mean_temperature_at(196.0))
+  expect blend.pressure_at_mean(coldest) == :in_range(50.0)
+  expect blend.pressure_at_mean(warmest) == :in_range(196.0)
+  expect blend.pressure_at_mean(each(coldest.nextafter(0.0), 24.0, -F32.infinity())) == :below_range
+  expect blend.pressure_at_mean(each(warmest.nextafter(99.0), 95.0, F32.infinity())) == :above_range
+  expect blend.pressure_at_mean(F32.nan()) == :not_a_number
+}
+
+test "a shared range that's too narrow to move the mean still has a pressure for it" {
+  blend = blend_of([(-60_000.0, 99.0), (0.001, 100.0)], [(0.0, 110.0), (60_000.0, 111.0)])
+  expect blend.mean_temperature_at(each(F32(0), F32(0.001))) == :in_range(105.0)
+  expect blend.pressure_at_mean(105.0) == :in_range(blend.point(:bubble, 1).pressure)
+}
+
+test "on a realistic chart, a round trip through the mean comes back within 0.0001" {
+  blend = blend_a()
+  for thousandths in 50_000..=196_000 {
+    start = F32(thousandths) / 1000.0
+    end = value_of(blend.pressure_at_mean(value_of(blend.mean_temperature_at(start))))
+    expect (end - start).abs() <= 0.0001
+  }
+
+  for thousandths in 24_800..=94_476 {
+    start = F32(thousandths) / 1000.0
+    end = value_of(blend.mean_temperature_at(value_of(blend.pressure_at_mean(start))))
+    expect (end - start).abs() <= 0.0001
+  }
 }
