@@ -5,7 +5,7 @@ import saturation { Answer, Entry, Flaw, Point, Quantity, Table }
 import ./helpers { half_at, top_rank, value_of }
 
 // A half has 11 significant bits, and no bit below 2^-24.
-fn model_round(value: F32) -> F64? {
+pub fn model_round(value: F32) -> F64? {
   if not (value.abs() < 65_520.0) { return none }
 
   (_, exponent) = F64(value).frexp()
@@ -36,7 +36,7 @@ fn model_flaws(quantity: Quantity, values: [F32]) -> List<Flaw> {
 }
 
 // Checks one answer against the first step that holds `x`.
-fn expect_like_model(from: [F32], to: [F32], x: F32, answer: Answer) {
+pub fn expect_like_model(from: [F32], to: [F32], x: F32, answer: Answer) {
   for i in 1..from.size {
     if from[i - 1] <= x <= from[i] {
       t = (F64(x) - from[i - 1]) / (F64(from[i]) - from[i - 1])
@@ -54,7 +54,7 @@ fn expect_like_model(from: [F32], to: [F32], x: F32, answer: Answer) {
 }
 
 // Values that mostly rise, by steps near the gap between halves, with the odd wild one.
-fn rough_column(edit rng: random.Rng, size: Size) -> List<F32> {
+pub fn rough_column(edit rng: random.Rng, size: Size) -> List<F32> {
   var values = List<F32>(), rank = rng.below(2 * top_rank + 1) - top_rank
   for _ in 0..size {
     rank = (rank + rng.below(12) - 1).clamp(-top_rank, top_rank)
@@ -74,7 +74,7 @@ fn sound_column(edit rng: random.Rng, size: Size) -> List<F32> {
 }
 
 // Each entry, the F32s on either side of it, and a random place in each step, all in order.
-fn probes(edit rng: random.Rng, column: [F32]) -> List<F32> {
+pub fn probes(edit rng: random.Rng, column: [F32]) -> List<F32> {
   var xs = List<F32>()
   for index, x in column {
     xs.extend([x.nextafter(-F32.infinity()), x, x.nextafter(F32.infinity())])
@@ -84,7 +84,7 @@ fn probes(edit rng: random.Rng, column: [F32]) -> List<F32> {
   xs.sorted_by(x => x)
 }
 
-fn paired(pressures: [F32], temperatures: [F32]) -> List<Point> {
+pub fn paired(pressures: [F32], temperatures: [F32]) -> List<Point> {
   List.filled_by(pressures.size, i => Point {
     pressure: pressures[i],
     temperature: temperatures[i],
@@ -154,7 +154,7 @@ test "temperatures never fall, and each leads back to the step that it came from
 }
 
 // Checks a round trip from every step that holds `start`. `x` is the starting quantity.
-fn expect_back_near(xs: [F32], ys: [F32], start: F32, end: F32) {
+pub fn expect_back_near(xs: [F32], ys: [F32], start: F32, end: F32) {
   for i in 1..xs.size {
     if xs[i - 1] <= start <= xs[i] {
       (width, height) = (F64(xs[i]) - xs[i - 1], F64(ys[i]) - ys[i - 1])
@@ -193,7 +193,7 @@ fn crowded_column(edit rng: random.Rng, size: Size) -> List<F32> {
   List.filled_by(size, i => half_at(first + i))
 }
 
-fn any_column(edit rng: random.Rng, size: Size) -> List<F32> {
+pub fn any_column(edit rng: random.Rng, size: Size) -> List<F32> {
   if rng.below(2) == 0 { sound_column(edit rng, size) } else { crowded_column(edit rng, size) }
 }
 
