@@ -1,7 +1,7 @@
 // Times building and lookups, from a meter's table up to the largest that half precision allows.
 import half { F16 }
 import random
-import saturation { Point, Table }
+import saturation { Blend, Point, Table }
 import extra/timing
 
 // Counts half-precision numbers from zero, in either direction.
@@ -24,12 +24,22 @@ fn time_table(size: Size) {
   }))
 
   chart = Table(points)
+  blend = Blend(points, points)
   report = timing.run((edit bench) => {
     bench.time("build", timing.inputs([points]), each_list => Table(each_list).size())
     bench.time("temperature_at", readings, x => chart.temperature_at(x))
     bench.time("pressure_at", readings, x => chart.pressure_at(x))
     bench.time("superheat", readings, x => chart.superheat(x, 20.0))
     bench.time("subcooling", readings, x => chart.subcooling(x, 20.0))
+    bench.time("blend build", timing.inputs([points]), list => Blend(list, list).size(:dew))
+    bench.time("blend temperature_at", readings, x => blend.temperature_at(:dew, x))
+    bench.time("blend pressure_at", readings, x => blend.pressure_at(:bubble, x))
+    bench.time("blend superheat", readings, x => blend.superheat(x, 20.0))
+    bench.time("blend subcooling", readings, x => blend.subcooling(x, 20.0))
+    bench.time("blend glide_at", readings, x => blend.glide_at(x))
+    bench.time("blend state", readings, x => blend.state(x, 20.0))
+    bench.time("blend mean_temperature_at", readings, x => blend.mean_temperature_at(x))
+    bench.time("blend pressure_at_mean", readings, x => blend.pressure_at_mean(x))
   })
 
   Console.print("{size} points\n{report.text()}\n")
