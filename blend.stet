@@ -63,29 +63,81 @@ fn Blend.chart(self, curve: Curve) -> read Table {
 }
 
 // The number of points in a curve, which is at least 2.
-pub fn Blend.size(self, curve: Curve) -> Int { @chart(curve).size() }
+pub fn Blend.size(self, curve: Curve) -> Int {
+  claim result >= 2
+  claim never allocates
+  claim never frees
+  claim never panics
+  claim terminates
+
+  @chart(curve).size()
+}
 
 // Returns one of a curve's points, after rounding. The first and last are that curve's range.
 pub fn Blend.point(self, curve: Curve, index: Int) -> Point {
   require 0 <= index < @size(curve)
+
+  claim never allocates
+  claim never frees
+  claim never panics
+  claim terminates
 
   @chart(curve).point(index)
 }
 
 // The bubble or dew temperature at a pressure, anywhere in that curve's range.
 pub fn Blend.temperature_at(self, curve: Curve, pressure: F32) -> Answer {
+  spec held = @chart(curve)
+
+  claim is_read_from(held.pressures, held.temperatures, pressure, result)
+  claim if result is :in_range(found) {
+    identical(found, reading(held.pressures, held.temperatures, pressure))
+  }
+
+  claim never allocates
+  claim never frees
+  claim never panics
+  claim terminates
+
   chart = @chart(curve)
   exact.look_up(chart.pressures, chart.temperatures, pressure)
 }
 
 // The bubble or dew pressure at a temperature, anywhere in that curve's range.
 pub fn Blend.pressure_at(self, curve: Curve, temperature: F32) -> Answer {
+  spec held = @chart(curve)
+
+  claim is_read_from(held.temperatures, held.pressures, temperature, result)
+  claim if result is :in_range(found) {
+    identical(found, reading(held.temperatures, held.pressures, temperature))
+  }
+
+  claim never allocates
+  claim never frees
+  claim never panics
+  claim terminates
+
   chart = @chart(curve)
   exact.look_up(chart.temperatures, chart.pressures, temperature)
 }
 
 // How far a vapor line is above the dew temperature. It's negative if the line is below it.
 pub fn Blend.superheat(self, pressure: F32, line_temperature: F32) -> Answer {
+  claim if not line_temperature.is_finite() {
+    result is :not_a_number
+  } else if @temperature_at(:dew, pressure) is :in_range(dew) {
+    result is :in_range(degrees) and degrees == line_temperature - dew
+  } else {
+    result == @temperature_at(:dew, pressure)
+  }
+
+  claim if result is :in_range(degrees) { degrees.is_finite() and not identical(degrees, -0.0) }
+
+  claim never allocates
+  claim never frees
+  claim never panics
+  claim terminates
+
   if not line_temperature.is_finite() { return :not_a_number }
   match @temperature_at(:dew, pressure) {
     :in_range(dew) => :in_range(degrees_above(dew, line_temperature))
@@ -95,6 +147,21 @@ pub fn Blend.superheat(self, pressure: F32, line_temperature: F32) -> Answer {
 
 // How far a liquid line is below the bubble temperature. It's negative if the line is above it.
 pub fn Blend.subcooling(self, pressure: F32, line_temperature: F32) -> Answer {
+  claim if not line_temperature.is_finite() {
+    result is :not_a_number
+  } else if @temperature_at(:bubble, pressure) is :in_range(bubble) {
+    result is :in_range(degrees) and degrees == bubble - line_temperature
+  } else {
+    result == @temperature_at(:bubble, pressure)
+  }
+
+  claim if result is :in_range(degrees) { degrees.is_finite() and not identical(degrees, -0.0) }
+
+  claim never allocates
+  claim never frees
+  claim never panics
+  claim terminates
+
   if not line_temperature.is_finite() { return :not_a_number }
   match @temperature_at(:bubble, pressure) {
     :in_range(bubble) => :in_range(degrees_below(bubble, line_temperature))

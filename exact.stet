@@ -3,14 +3,23 @@
 // A table's lookup rounds at each operation, so two curves that touch could give answers in the
 // wrong order. Here an answer is rounded from the exact line, and rounding keeps any order.
 
+part exact_proofs
+
 import half { F16 }
 import ./answer { Answer }
+import ./column { is_column, is_read_from, rises_throughout, step_of }
 
 // A tick is 2^-46, the finest at which the distance between any two halves fits in an Int. Every
 // half is a whole number of ticks, and neighbors are at least 2^22 of them apart.
 const ticks_per_unit = 1 << 46
 
-fn ticks(value: F32) -> Int { Int(F64(value) * F64(ticks_per_unit)) }
+fn ticks(value: F32) -> Int {
+  proved require -65_504.0 <= value <= 65_504.0
+
+  claim result == in_ticks(value)
+
+  Int(F64(value) * F64(ticks_per_unit))
+}
 
 fn from_ticks(count: Int) -> F32 { F32(count) / F32(ticks_per_unit) }
 
@@ -19,10 +28,24 @@ data Line { x0: Int, x1: Int, y0: Int, y1: Int }
 
 // Returns the step that holds `x`, as the position of its lower entry.
 fn step_at(from: [F16], x: F32) -> Int {
+  proved require is_column(from) and covers(from, x)
+
+  claim holds(from, result, x)
+
   from[1..from.size - 1].partition_point(entry => entry.to_f32() <= x)
 }
 
 fn line_of(from: [F16], to: [F16], step: Int) -> Line {
+  proved require are_columns(from, to) and 0 <= step < from.size - 1
+
+  claim result.x0 == tick_at(from, step) and result.x1 == tick_at(from, step + 1)
+  claim result.y0 == tick_at(to, step) and result.y1 == tick_at(to, step + 1)
+  claim -most_ticks <= result.x0 < result.x1 <= most_ticks
+  claim -most_ticks <= result.y0 < result.y1 <= most_ticks
+
+  proof step_is_whole(from, step)
+  proof step_is_whole(to, step)
+
   Line {
     x0: ticks(from[step].to_f32()),
     x1: ticks(from[step + 1].to_f32()),
@@ -33,16 +56,30 @@ fn line_of(from: [F16], to: [F16], step: Int) -> Line {
 
 // Finds where `x` lies in one column, and returns the number at that place in the other.
 pub fn look_up(from: [F16], to: [F16], x: F32) -> Answer {
+  proved require are_columns(from, to)
+
+  claim is_read_from(from, to, x, result)
+  claim if result is :in_range(y) { identical(y, reading(from, to, x)) }
+
   if x.is_nan() { return :not_a_number }
   if x < from[0].to_f32() { return :below_range }
   if x > from[from.size - 1].to_f32() { return :above_range }
 
+  proof reading_is_between_points(from, to, x)
   :in_range(value_at(from, to, x))
 }
 
 // The same, for an `x` that's known to be in range.
 pub fn value_at(from: [F16], to: [F16], x: F32) -> F32 {
-  Line { x0, x1, y0, y1 } = line_of(from, to, step_at(from, x))
+  proved require are_columns(from, to) and covers(from, x)
+
+  claim identical(result, reading(from, to, x))
+
+  step = step_at(from, x)
+  proof any_step_gives_reading(from, to, step, x)
+  proof step_stays_inside(from, to, step, x)
+
+  Line { x0, x1, y0, y1 } = line_of(from, to, step)
   from_ticks(y0 + Int(i128(ticks(x) - x0) * (y1 - y0) / (x1 - x0)))
 }
 
@@ -50,6 +87,8 @@ pub type Side = below | on | above
 
 // Says which side of the curve a point of halves is on, or none if the curve doesn't reach `x`.
 pub fn side_of(from: [F16], to: [F16], x: F32, y: F32) -> Side? {
+  proved require are_columns(from, to) and not x.is_nan() and -65_504.0 <= y <= 65_504.0
+
   if x < from[0].to_f32() or x > from[from.size - 1].to_f32() { return none }
 
   // These products can have 82 significant bits, so even an F64 would misjudge a close point.

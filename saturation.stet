@@ -5,13 +5,13 @@
 
 pub module
 
-part blend, laws, mean
+part blend, blend_laws, laws, mean
 
 import half { F16 }
 import ./answer
 import ./blend_refusal
 import ./column { fraction_of, interpolate, is_column, is_on_line, is_read_from, look_up }
-import ./exact
+import ./exact { covers, reading }
 import ./halves { is_near }
 import ./refusal { find_flaws, is_in_order, is_true_of, names_every_fault, survives_rounding }
 

@@ -1,0 +1,69 @@
+// Rules that compare several calls. They use only what a caller can see of a blend.
+
+part of saturation
+
+pub proof fn curve_rises_strictly(blend: Blend, curve: Curve, i: Int, j: Int) {
+  require 0 <= i < j < blend.size(curve)
+
+  claim blend.point(curve, i).pressure < blend.point(curve, j).pressure
+  claim blend.point(curve, i).temperature < blend.point(curve, j).temperature
+
+  points_rise_strictly(blend.chart(curve), i, j)
+}
+
+pub proof fn in_range_means_inside_curve(blend: Blend, curve: Curve, x: F32) {
+  spec first = blend.point(curve, 0)
+  spec last = blend.point(curve, blend.size(curve) - 1)
+
+  claim blend.temperature_at(curve, x).is_in_range() == (first.pressure <= x <= last.pressure)
+  claim blend.pressure_at(curve, x).is_in_range() == (first.temperature <= x <= last.temperature)
+}
+
+pub proof fn curve_never_falls(blend: Blend, curve: Curve, low: F32, high: F32) {
+  require low <= high
+
+  claim if blend.temperature_at(curve, low) is :in_range(a)
+      and blend.temperature_at(curve, high) is :in_range(b) {
+    a <= b
+  }
+
+  claim if blend.pressure_at(curve, low) is :in_range(a)
+      and blend.pressure_at(curve, high) is :in_range(b) {
+    a <= b
+  }
+
+  chart = blend.chart(curve)
+  if covers(chart.pressures, low) and covers(chart.pressures, high) {
+    exact.reading_never_falls(chart.pressures, chart.temperatures, low, high)
+  }
+
+  if covers(chart.temperatures, low) and covers(chart.temperatures, high) {
+    exact.reading_never_falls(chart.temperatures, chart.pressures, low, high)
+  }
+}
+
+// As with a table, a line that may have liquid in it never shows superheat.
+pub proof fn wet_blend_shows_no_superheat(blend: Blend, i: Int, pressure: F32, line: F32) {
+  require 0 <= i < blend.size(:dew)
+  require pressure >= blend.point(:dew, i).pressure, line <= blend.point(:dew, i).temperature
+
+  claim if blend.superheat(pressure, line) is :in_range(degrees) { degrees <= 0.0 }
+
+  if line.is_finite() and blend.temperature_at(:dew, pressure) is :in_range(dew) {
+    prove dew >= blend.point(:dew, i).temperature
+    difference_is_not_positive(line, dew)
+  }
+}
+
+// And a line that may have vapor in it is never shown as subcooled.
+pub proof fn flashing_blend_shows_no_subcooling(blend: Blend, i: Int, pressure: F32, line: F32) {
+  require 0 <= i < blend.size(:bubble)
+  require pressure <= blend.point(:bubble, i).pressure, line >= blend.point(:bubble, i).temperature
+
+  claim if blend.subcooling(pressure, line) is :in_range(degrees) { degrees <= 0.0 }
+
+  if line.is_finite() and blend.temperature_at(:bubble, pressure) is :in_range(bubble) {
+    prove bubble <= blend.point(:bubble, i).temperature
+    difference_is_not_positive(bubble, line)
+  }
+}

@@ -1,0 +1,207 @@
+// What the claims about exact lookups mean, and the lemmas behind them. None of this is compiled.
+
+part of exact
+
+const most_ticks = 65_504 << 46
+
+pub spec fn are_columns(from: [F16], to: [F16]) -> Bool {
+  from.size == to.size and is_column(from) and is_column(to)
+}
+
+pub spec fn covers(entries: [F16], x: F32) -> Bool {
+  entries.size > 0 and entries[0].to_f32() <= x <= entries[entries.size - 1].to_f32()
+}
+
+// A step holds both of its ends.
+pub spec fn holds(entries: [F16], step: Int, x: F32) -> Bool {
+  0 <= step < entries.size - 1 and entries[step].to_f32() <= x <= entries[step + 1].to_f32()
+}
+
+// These repeat the code's arithmetic on purpose, so that a slip there fails a proof.
+spec fn in_ticks(value: F32) -> Int {
+  claim -most_ticks <= result <= most_ticks
+
+  if -65_504.0 <= value <= 65_504.0 { Int(F64(value) * 70_368_744_177_664.0) } else { 0 }
+}
+
+spec fn in_units(count: Int) -> F32 {
+  if -most_ticks <= count <= most_ticks { F32(count) / 70_368_744_177_664.0 } else { 0.0 }
+}
+
+spec fn tick_at(entries: [F16], i: Int) -> Int {
+  if 0 <= i < entries.size { in_ticks(entries[i].to_f32()) } else { 0 }
+}
+
+spec fn line(x0: Int, x1: Int, y0: Int, y1: Int, x: Int) -> Int {
+  if x0 < x1 { y0 + (x - x0) * (y1 - y0) / (x1 - x0) } else { y0 }
+}
+
+spec fn on_step(from: [F16], to: [F16], step: Int, x: F32) -> Int {
+  line(
+    tick_at(from, step),
+    tick_at(from, step + 1),
+    tick_at(to, step),
+    tick_at(to, step + 1),
+    in_ticks(x),
+  )
+}
+
+// What a lookup gives for an `x` that's in range.
+pub spec fn reading(from: [F16], to: [F16], x: F32) -> F32 {
+  in_units(on_step(from, to, step_of(from, x) - 1, x))
+}
+
+// Ticks lose nothing of this number.
+spec fn is_whole(value: F32) -> Bool {
+  F64(in_ticks(value)) == F64(value) * 70_368_744_177_664.0 and in_units(in_ticks(value)) == value
+}
+
+spec fn is_whole_if_finite(bits: Int) -> Bool {
+  value = if 0 <= bits <= 0xffff { F16.from_bits(u16(bits)).to_f32() } else { 0.0 }
+  not (-65_504.0 <= value <= 65_504.0) or is_whole(value)
+}
+
+// As in halves.stet, the prover tries all 65,536 halves.
+proof fn row_is_whole(high_byte: u8) {
+  claim every low_byte in 0..256 { is_whole_if_finite(256 * high_byte + low_byte) } by {
+    cases high_byte
+  }
+}
+
+proof fn pattern_is_whole(bits: Int) {
+  require 0 <= bits <= 0xffff
+
+  claim is_whole_if_finite(bits)
+
+  row_is_whole(u8(bits / 256))
+}
+
+proof fn half_is_whole(number: F16) {
+  require -65_504.0 <= number.to_f32() <= 65_504.0
+
+  claim is_whole(number.to_f32())
+
+  pattern_is_whole(Int(number.bits()))
+}
+
+proof fn ticks_keep_order(a: F32, b: F32) {
+  require -65_504.0 <= a <= b <= 65_504.0
+
+  claim -most_ticks <= in_ticks(a) <= in_ticks(b) <= most_ticks
+
+  prove F64(a) <= F64(b)
+  prove F64(a) * 70_368_744_177_664.0 <= F64(b) * 70_368_744_177_664.0
+}
+
+proof fn units_keep_order(a: Int, b: Int) {
+  require -most_ticks <= a <= b <= most_ticks
+
+  claim in_units(a) <= in_units(b)
+}
+
+proof fn step_is_whole(entries: [F16], step: Int) {
+  require is_column(entries), 0 <= step < entries.size - 1
+
+  claim -most_ticks <= tick_at(entries, step) < tick_at(entries, step + 1) <= most_ticks
+  claim is_whole(entries[step].to_f32()) and is_whole(entries[step + 1].to_f32())
+
+  half_is_whole(entries[step])
+  half_is_whole(entries[step + 1])
+  ticks_keep_order(entries[step].to_f32(), entries[step + 1].to_f32())
+}
+
+proof fn line_never_falls(x0: Int, x1: Int, y0: Int, y1: Int, a: Int, b: Int) {
+  require x0 <= a <= b <= x1, x0 < x1, y0 < y1
+
+  claim y0 <= line(x0, x1, y0, y1, a) <= line(x0, x1, y0, y1, b) <= y1
+  claim line(x0, x1, y0, y1, x0) == y0 and line(x0, x1, y0, y1, x1) == y1
+}
+
+proof fn step_stays_inside(from: [F16], to: [F16], step: Int, x: F32) {
+  require are_columns(from, to), holds(from, step, x)
+
+  claim tick_at(from, step) <= in_ticks(x) <= tick_at(from, step + 1)
+  claim tick_at(to, step) <= on_step(from, to, step, x) <= tick_at(to, step + 1)
+  claim if x == from[step].to_f32() { on_step(from, to, step, x) == tick_at(to, step) }
+  claim if x == from[step + 1].to_f32() { on_step(from, to, step, x) == tick_at(to, step + 1) }
+
+  step_is_whole(from, step)
+  step_is_whole(to, step)
+  ticks_keep_order(from[step].to_f32(), x)
+  ticks_keep_order(x, from[step + 1].to_f32())
+  if x == from[step].to_f32() { ticks_keep_order(x, from[step].to_f32()) }
+  if x == from[step + 1].to_f32() { ticks_keep_order(from[step + 1].to_f32(), x) }
+  line_never_falls(
+    tick_at(from, step),
+    tick_at(from, step + 1),
+    tick_at(to, step),
+    tick_at(to, step + 1),
+    in_ticks(x),
+    in_ticks(x),
+  )
+}
+
+// An entry is in two steps, and they agree there.
+proof fn any_step_gives_reading(from: [F16], to: [F16], step: Int, x: F32) {
+  require are_columns(from, to), holds(from, step, x)
+
+  claim covers(from, x)
+  claim identical(reading(from, to, x), in_units(on_step(from, to, step, x)))
+
+  rises_throughout(from)
+  prove covers(from, x)
+  other = step_of(from, x) - 1
+  prove step - 1 <= other <= step + 1
+  step_stays_inside(from, to, step, x)
+  step_stays_inside(from, to, other, x)
+  prove on_step(from, to, step, x) == on_step(from, to, other, x)
+}
+
+pub proof fn reading_is_between_points(from: [F16], to: [F16], x: F32) {
+  require are_columns(from, to), covers(from, x)
+
+  claim is_read_from(from, to, x, :in_range(reading(from, to, x)))
+  claim -65_504.0 <= reading(from, to, x) <= 65_504.0
+
+  step = step_of(from, x) - 1
+  y = reading(from, to, x)
+  step_is_whole(to, step)
+  step_stays_inside(from, to, step, x)
+  units_keep_order(tick_at(to, step), on_step(from, to, step, x))
+  units_keep_order(on_step(from, to, step, x), tick_at(to, step + 1))
+  prove to[step].to_f32() <= y <= to[step + 1].to_f32()
+  prove if x == from[step].to_f32() { y == to[step].to_f32() }
+  prove if x == from[step + 1].to_f32() { y == to[step + 1].to_f32() }
+  rises_throughout(from)
+  rises_throughout(to)
+}
+
+pub proof fn reading_never_falls(from: [F16], to: [F16], a: F32, b: F32) {
+  require are_columns(from, to), covers(from, a), covers(from, b), a <= b
+
+  claim reading(from, to, a) <= reading(from, to, b)
+
+  // Either both inputs are in one step, or an entry lies between them.
+  step = step_of(from, a) - 1
+  if holds(from, step, b) {
+    any_step_gives_reading(from, to, step, b)
+    step_is_whole(from, step)
+    step_is_whole(to, step)
+    step_stays_inside(from, to, step, a)
+    step_stays_inside(from, to, step, b)
+    ticks_keep_order(a, b)
+    line_never_falls(
+      tick_at(from, step),
+      tick_at(from, step + 1),
+      tick_at(to, step),
+      tick_at(to, step + 1),
+      in_ticks(a),
+      in_ticks(b),
+    )
+    units_keep_order(on_step(from, to, step, a), on_step(from, to, step, b))
+  } else {
+    reading_is_between_points(from, to, a)
+    reading_is_between_points(from, to, b)
+    prove reading(from, to, a) <= to[step + 1].to_f32() <= reading(from, to, b)
+  }
+}
