@@ -4,6 +4,7 @@ part of saturation
 
 // The tables are private, so that superheat and subcooling can't be read from the wrong one.
 pub type Blend { bubble: Table, dew: Table }
+  claim do_overlap(@bubble.pressures, @dew.pressures)
 
 // Rounds each list as a table does. They needn't have the same length, pressures or temperatures.
 pub fn Blend.new(bubble_points: [Point], dew_points: [Point]) -> Blend fails BlendRefusal {
@@ -186,5 +187,39 @@ pub fn Blend.state(self, pressure: F32, line_temperature: F32) -> StateAnswer {
     (:not_a_number, _) | (_, :not_a_number) => :not_a_number
     (:below_range, _) | (_, :below_range) => :below_range
     (:above_range, _) | (_, :above_range) => :above_range
+  }
+}
+
+// The claims above use these definitions, which share nothing with the code that they check.
+
+spec fn do_overlap(a: [F16], b: [F16]) -> Bool {
+  a.size > 0
+    and b.size > 0
+    and a[0].to_f32() < b[b.size - 1].to_f32()
+    and b[0].to_f32() < a[a.size - 1].to_f32()
+}
+
+spec fn is_shared(blend: Blend, pressure: F32) -> Bool {
+  covers(blend.bubble.pressures, pressure) and covers(blend.dew.pressures, pressure)
+}
+
+spec fn lowest_shared(blend: Blend) -> F32 {
+  max(blend.point(:bubble, 0).pressure, blend.point(:dew, 0).pressure)
+}
+
+spec fn highest_shared(blend: Blend) -> F32 {
+  min(
+    blend.point(:bubble, blend.size(:bubble) - 1).pressure,
+    blend.point(:dew, blend.size(:dew) - 1).pressure,
+  )
+}
+
+// An answer has a value just if the input is from `low` to `high`, and otherwise says why not.
+spec fn is_flagged(answer: Answer, low: F32, x: F32, high: F32) -> Bool {
+  match answer {
+    :in_range(_) => low <= x <= high
+    :below_range => x < low
+    :above_range => x > high
+    :not_a_number => x.is_nan()
   }
 }

@@ -67,3 +67,62 @@ pub proof fn flashing_blend_shows_no_subcooling(blend: Blend, i: Int, pressure: 
     difference_is_not_positive(bubble, line)
   }
 }
+
+pub proof fn mean_never_falls(blend: Blend, low: F32, high: F32) {
+  require low <= high
+
+  claim if blend.mean_temperature_at(low) is :in_range(a)
+      and blend.mean_temperature_at(high) is :in_range(b) {
+    a <= b
+  }
+
+  mean_keeps_order(blend, low, high)
+}
+
+pub proof fn pressure_for_mean_never_falls(blend: Blend, low: F32, high: F32) {
+  require low <= high
+
+  claim if blend.pressure_at_mean(low) is :in_range(a)
+      and blend.pressure_at_mean(high) is :in_range(b) {
+    a <= b
+  }
+
+  if coldest_mean(blend) <= low and high < warmest_mean(blend) {
+    stretches_keep_order(blend, low, blend.stretch_for(low), high, blend.stretch_for(high))
+  }
+}
+
+// A round trip through the mean is never out of range, whichever side it starts from.
+pub proof fn mean_comes_back(blend: Blend, start: F32) {
+  claim if blend.mean_temperature_at(start) is :in_range(mean) {
+    blend.pressure_at_mean(mean).is_in_range()
+  }
+
+  claim if blend.pressure_at_mean(start) is :in_range(pressure) {
+    blend.mean_temperature_at(pressure).is_in_range()
+  }
+
+  mean_keeps_order(blend, lowest_shared(blend), start)
+  mean_keeps_order(blend, start, highest_shared(blend))
+}
+
+// The pressure for a mean is on the right side of each point of either curve.
+pub proof fn pressure_for_mean_is_between_points(blend: Blend, curve: Curve, i: Int, mean: F32) {
+  require 0 <= i < blend.size(curve)
+
+  spec at_point = blend.point(curve, i).pressure
+
+  claim if blend.mean_temperature_at(at_point) is :in_range(point_mean)
+      and blend.pressure_at_mean(mean) is :in_range(pressure) {
+    if point_mean <= mean { at_point <= pressure } else { pressure <= at_point }
+  }
+
+  mean_keeps_order(blend, at_point, highest_shared(blend))
+  if coldest_mean(blend) <= mean < warmest_mean(blend) {
+    stretch = blend.stretch_for(mean)
+    prove at_point <= stretch.low or stretch.high <= at_point by { cases curve }
+    along_stays_inside(blend, stretch, mean)
+    mean_keeps_order(blend, at_point, stretch.low)
+    mean_keeps_order(blend, stretch.high, at_point)
+  }
+}

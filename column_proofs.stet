@@ -44,11 +44,11 @@ pub spec fn is_on_line(from: [F16], to: [F16], x: F32, y: F32) -> Bool {
 }
 
 // This repeats `interpolate` on purpose, so that a slip there fails a proof.
-spec fn line(x0: F32, x1: F32, y0: F32, y1: F32, x: F32) -> F32 {
+pub spec fn line(x0: F32, x1: F32, y0: F32, y1: F32, x: F32) -> F32 {
   min(y0 + (x - x0) / (x1 - x0) * (y1 - y0), y1)
 }
 
-proof fn line_never_falls(x0: F32, x1: F32, y0: F32, y1: F32, a: F32, b: F32) {
+pub proof fn line_never_falls(x0: F32, x1: F32, y0: F32, y1: F32, a: F32, b: F32) {
   require -65_504.0 <= x0 <= a <= b < x1 <= 65_504.0, -65_504.0 <= y0 < y1 <= 65_504.0
 
   claim line(x0, x1, y0, y1, a) <= line(x0, x1, y0, y1, b)

@@ -48,6 +48,8 @@ spec fn on_step(from: [F16], to: [F16], step: Int, x: F32) -> Int {
 
 // What a lookup gives for an `x` that's in range.
 pub spec fn reading(from: [F16], to: [F16], x: F32) -> F32 {
+  opaque
+
   in_units(on_step(from, to, step_of(from, x) - 1, x))
 }
 

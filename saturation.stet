@@ -5,7 +5,7 @@
 
 pub module
 
-part blend, blend_laws, laws, mean
+part blend, blend_laws, laws, mean, mean_proofs
 
 import half { F16 }
 import ./answer
