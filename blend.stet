@@ -4,10 +4,48 @@ part of saturation
 
 // The tables are private, so that superheat and subcooling can't be read from the wrong one.
 pub type Blend { bubble: Table, dew: Table }
-  claim do_overlap(@bubble.pressures, @dew.pressures)
+  claim do_overlap(@bubble.pressures, @dew.pressures) and never_cross(@bubble, @dew)
 
 // Rounds each list as a table does. They needn't have the same length, pressures or temperatures.
 pub fn Blend.new(bubble_points: [Point], dew_points: [Point]) -> Blend fails BlendRefusal {
+  spec bubble_refusal = refusal_of(bubble_points)
+  spec dew_refusal = refusal_of(dew_points)
+
+  claim (fails :bad_lists(_, _)) == (bubble_refusal is not none or dew_refusal is not none)
+  claim if fails :bad_lists(a, b) { identical(a, bubble_refusal) and identical(b, dew_refusal) }
+
+  // Two sound lists are refused for the first rule that they break, and for nothing else.
+  claim if Table(bubble_points) returns bubbles and Table(dew_points) returns dews {
+    if not do_overlap(bubbles.pressures, dews.pressures) {
+      fails :no_shared_range(a, b) and is_range_of(a, bubbles) and is_range_of(b, dews)
+    } else if not never_cross(bubbles, dews) {
+      fails :curves_cross(_)
+    } else {
+      succeeds and identical(result.bubble, bubbles) and identical(result.dew, dews)
+    }
+  }
+
+  // A crossing names every point on the wrong side, once, and no other.
+  claim if fails :curves_cross(named) { are_in_order(named) }
+  claim if fails :curves_cross(named)
+      and Table(bubble_points) returns bubbles
+      and Table(dew_points) returns dews {
+    names_every_crossing(named, :bubble, bubbles, dews)
+      and names_every_crossing(named, :dew, dews, bubbles)
+  }
+
+  claim if fails :curves_cross(named)
+      and Table(bubble_points) returns bubbles
+      and Table(dew_points) returns dews {
+    every crossing in named {
+      is_true_crossing(crossing, :bubble, bubble_points, bubbles, dews)
+        or is_true_crossing(crossing, :dew, dew_points, dews, bubbles)
+    }
+  }
+
+  claim never panics
+  claim terminates
+
   bubble = Table(bubble_points) catch refusal { fail :bad_lists(refusal, refusal_of(dew_points)) }
   dew = Table(dew_points) catch refusal { fail :bad_lists(none, refusal) }
 
@@ -16,12 +54,20 @@ pub fn Blend.new(bubble_points: [Point], dew_points: [Point]) -> Blend fails Ble
 
   crossings = find_crossings(:bubble, bubble_points, bubble, dew)
     + find_crossings(:dew, dew_points, dew, bubble)
+  prove if not crossings.is_empty() {
+    is_wrong_at(:bubble, bubble, dew, crossings[0].index)
+      or is_wrong_at(:dew, dew, bubble, crossings[0].index)
+  }
+
+  prove crossings.is_empty() == never_cross(bubble, dew)
   if not crossings.is_empty() { fail :curves_cross(crossings) }
 
   Blend { bubble, dew }
 }
 
 fn refusal_of(points: [Point]) -> Refusal? {
+  claim if Table(points) fails refusal { identical(result, some(refusal)) } else { result is none }
+
   _ = Table(points) catch refusal { return refusal }
   none
 }
@@ -41,6 +87,12 @@ fn shared_range(bubble: Table, dew: Table) -> PressureRange {
 
 // Both curves are straight between their points, so if they cross, a point is on the wrong side.
 fn find_crossings(curve: Curve, supplied: [Point], own: Table, other: Table) -> List<Crossing> {
+  proved require supplied.size == own.size()
+
+  claim every crossing in result { is_true_crossing(crossing, curve, supplied, own, other) }
+  claim names_every_crossing(result, curve, own, other)
+  claim are_in_order(result)
+
   wrong_side: exact.Side = match curve {
     :bubble => :above
     :dew => :below
@@ -48,6 +100,12 @@ fn find_crossings(curve: Curve, supplied: [Point], own: Table, other: Table) -> 
 
   var crossings = List<Crossing>()
   for index, point in supplied {
+    invariant every i in 0..index {
+      not is_wrong_at(curve, own, other, i) or names_point(crossings, curve, i)
+    }
+
+    invariant every crossing in crossings { crossing.curve == curve and crossing.index < index }
+
     held = own.point(index)
     side = exact.side_of(other.pressures, other.temperatures, held.pressure, held.temperature)
     if side == wrong_side { crossings.push(Crossing { curve, index, point }) }
@@ -187,39 +245,5 @@ pub fn Blend.state(self, pressure: F32, line_temperature: F32) -> StateAnswer {
     (:not_a_number, _) | (_, :not_a_number) => :not_a_number
     (:below_range, _) | (_, :below_range) => :below_range
     (:above_range, _) | (_, :above_range) => :above_range
-  }
-}
-
-// The claims above use these definitions, which share nothing with the code that they check.
-
-spec fn do_overlap(a: [F16], b: [F16]) -> Bool {
-  a.size > 0
-    and b.size > 0
-    and a[0].to_f32() < b[b.size - 1].to_f32()
-    and b[0].to_f32() < a[a.size - 1].to_f32()
-}
-
-spec fn is_shared(blend: Blend, pressure: F32) -> Bool {
-  covers(blend.bubble.pressures, pressure) and covers(blend.dew.pressures, pressure)
-}
-
-spec fn lowest_shared(blend: Blend) -> F32 {
-  max(blend.point(:bubble, 0).pressure, blend.point(:dew, 0).pressure)
-}
-
-spec fn highest_shared(blend: Blend) -> F32 {
-  min(
-    blend.point(:bubble, blend.size(:bubble) - 1).pressure,
-    blend.point(:dew, blend.size(:dew) - 1).pressure,
-  )
-}
-
-// An answer has a value just if the input is from `low` to `high`, and otherwise says why not.
-spec fn is_flagged(answer: Answer, low: F32, x: F32, high: F32) -> Bool {
-  match answer {
-    :in_range(_) => low <= x <= high
-    :below_range => x < low
-    :above_range => x > high
-    :not_a_number => x.is_nan()
   }
 }

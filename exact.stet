@@ -3,7 +3,7 @@
 // A table's lookup rounds at each operation, so two curves that touch could give answers in the
 // wrong order. Here an answer is rounded from the exact line, and rounding keeps any order.
 
-part exact_proofs
+part exact_proofs, side_proofs
 
 import half { F16 }
 import ./answer { Answer }
@@ -89,10 +89,15 @@ pub type Side = below | on | above
 pub fn side_of(from: [F16], to: [F16], x: F32, y: F32) -> Side? {
   proved require are_columns(from, to) and not x.is_nan() and -65_504.0 <= y <= 65_504.0
 
+  claim result == exact_side(from, to, x, y)
+
   if x < from[0].to_f32() or x > from[from.size - 1].to_f32() { return none }
 
+  step = step_at(from, x)
+  proof any_step_gives_side(from, to, step, x, y)
+
   // These products can have 82 significant bits, so even an F64 would misjudge a close point.
-  Line { x0, x1, y0, y1 } = line_of(from, to, step_at(from, x))
+  Line { x0, x1, y0, y1 } = line_of(from, to, step)
   point_rise = i128(ticks(y) - y0) * (x1 - x0)
   line_rise = i128(ticks(x) - x0) * (y1 - y0)
   if point_rise < line_rise { :below } else if point_rise > line_rise { :above } else { :on }

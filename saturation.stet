@@ -5,13 +5,13 @@
 
 pub module
 
-part blend, blend_laws, laws, mean, mean_proofs
+part blend, blend_laws, blend_proofs, laws, mean, mean_proofs
 
 import half { F16 }
 import ./answer
 import ./blend_refusal
 import ./column { fraction_of, interpolate, is_column, is_on_line, is_read_from, look_up }
-import ./exact { covers, reading }
+import ./exact { covers, exact_side, reading }
 import ./halves { is_near }
 import ./refusal { find_flaws, is_in_order, is_true_of, names_every_fault, survives_rounding }
 
