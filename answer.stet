@@ -31,9 +31,24 @@ pub type State = liquid | saturated | vapor
 // An answer that holds a state in place of a number.
 pub type StateAnswer = in_range(State) | below_range | above_range | not_a_number
 
-pub fn StateAnswer.is_in_range(self) -> Bool { self is :in_range(_) }
+pub fn StateAnswer.is_in_range(self) -> Bool {
+  claim result == (self is not (:below_range | :above_range | :not_a_number))
+  claim never allocates
+  claim never frees
+  claim never panics
+  claim terminates
+
+  self is :in_range(_)
+}
 
 // The state, or none if the input wasn't in range.
 pub fn StateAnswer.value(self) -> State? {
+  claim (result is not none) == @is_in_range()
+  claim if result is some(state) { self == :in_range(state) }
+  claim never allocates
+  claim never frees
+  claim never panics
+  claim terminates
+
   if self is :in_range(state) { state } else { none }
 }

@@ -230,6 +230,18 @@ pub fn Blend.subcooling(self, pressure: F32, line_temperature: F32) -> Answer {
 
 // The dew temperature less the bubble temperature, at a pressure that both curves cover.
 pub fn Blend.glide_at(self, pressure: F32) -> Answer {
+  claim is_flagged(result, lowest_shared(self), pressure, highest_shared(self))
+  claim if result is :in_range(glide) {
+    @temperature_at(:bubble, pressure) is :in_range(bubble)
+      and @temperature_at(:dew, pressure) is :in_range(dew)
+      and identical(glide, dew - bubble)
+  }
+
+  claim never allocates
+  claim never frees
+  claim never panics
+  claim terminates
+
   match (@temperature_at(:bubble, pressure), @temperature_at(:dew, pressure)) {
     (:in_range(bubble), :in_range(dew)) => :in_range(dew - bubble)
     (:in_range(_), outside) | (outside, _) => outside
@@ -238,6 +250,18 @@ pub fn Blend.glide_at(self, pressure: F32) -> Answer {
 
 // What's in a line, at a pressure that both curves cover.
 pub fn Blend.state(self, pressure: F32, line_temperature: F32) -> StateAnswer {
+  claim match result {
+    :in_range(_) => line_temperature.is_finite() and is_shared(self, pressure)
+    :below_range => line_temperature.is_finite() and pressure < lowest_shared(self)
+    :above_range => line_temperature.is_finite() and pressure > highest_shared(self)
+    :not_a_number => not line_temperature.is_finite() or pressure.is_nan()
+  }
+
+  claim never allocates
+  claim never frees
+  claim never panics
+  claim terminates
+
   match (@superheat(pressure, line_temperature), @subcooling(pressure, line_temperature)) {
     (:in_range(superheat), :in_range(subcooling)) => :in_range(
       if superheat > 0.0 { :vapor } else if subcooling > 0.0 { :liquid } else { :saturated }

@@ -68,6 +68,66 @@ pub proof fn flashing_blend_shows_no_subcooling(blend: Blend, i: Int, pressure: 
   }
 }
 
+pub proof fn dew_is_never_below_bubble(blend: Blend, pressure: F32) {
+  claim if blend.temperature_at(:bubble, pressure) is :in_range(bubble)
+      and blend.temperature_at(:dew, pressure) is :in_range(dew) {
+    -65_504.0 <= bubble <= dew <= 65_504.0
+  }
+
+  (low, high) = (blend.bubble, blend.dew)
+  if is_shared(blend, pressure) {
+    prove every i in 0..low.size() { not is_wrong_at(:bubble, low, high, i) }
+    exact.curves_keep_order(
+      low.pressures, low.temperatures, high.pressures, high.temperatures, pressure,
+    )
+    curve_keeps_order(low, pressure, pressure)
+    curve_keeps_order(high, pressure, pressure)
+  }
+}
+
+pub proof fn glide_is_never_negative(blend: Blend, pressure: F32) {
+  claim if blend.glide_at(pressure) is :in_range(glide) {
+    glide >= 0.0 and glide.is_finite() and not identical(glide, -0.0)
+  }
+
+  dew_is_never_below_bubble(blend, pressure)
+  exact.reading_has_one_zero(blend.dew.pressures, blend.dew.temperatures, pressure)
+  if blend.temperature_at(:bubble, pressure) is :in_range(bubble)
+      and blend.temperature_at(:dew, pressure) is :in_range(dew) {
+    gap_is_not_negative(bubble, dew)
+  }
+}
+
+// A technician mustn't be told that one line is both dry and full of liquid.
+pub proof fn never_superheated_and_subcooled(blend: Blend, pressure: F32, line: F32) {
+  claim if blend.superheat(pressure, line) is :in_range(superheat)
+      and blend.subcooling(pressure, line) is :in_range(subcooling) {
+    superheat <= 0.0 or subcooling <= 0.0
+  }
+
+  dew_is_never_below_bubble(blend, pressure)
+  if line.is_finite()
+      and blend.temperature_at(:bubble, pressure) is :in_range(bubble)
+      and blend.temperature_at(:dew, pressure) is :in_range(dew) {
+    if line <= dew {
+      difference_is_not_positive(line, dew)
+    } else {
+      difference_is_not_positive(bubble, line)
+    }
+  }
+}
+
+pub proof fn state_agrees_with_readings(blend: Blend, pressure: F32, line: F32) {
+  claim if blend.state(pressure, line) is :in_range(state) {
+    blend.superheat(pressure, line) is :in_range(superheat)
+      and blend.subcooling(pressure, line) is :in_range(subcooling)
+      and (state == :vapor) == (superheat > 0.0)
+      and (state == :liquid) == (subcooling > 0.0)
+  }
+
+  never_superheated_and_subcooled(blend, pressure, line)
+}
+
 pub proof fn mean_never_falls(blend: Blend, low: F32, high: F32) {
   require low <= high
 

@@ -1,4 +1,4 @@
-// What the claims about a blend mean. None of this is compiled.
+// What the claims about a blend mean, and the lemmas behind them. None of this is compiled.
 
 part of saturation
 
@@ -94,4 +94,10 @@ spec fn are_in_order(crossings: [Crossing]) -> Bool {
 
 spec fn is_range_of(range: PressureRange, chart: Table) -> Bool {
   range.low == chart.point(0).pressure and range.high == chart.point(chart.size() - 1).pressure
+}
+
+proof fn gap_is_not_negative(low: F32, high: F32) {
+  require -65_504.0 <= low <= high <= 65_504.0, not identical(high, -0.0)
+
+  claim high - low >= 0.0 and (high - low).is_finite() and not identical(high - low, -0.0)
 }

@@ -207,3 +207,17 @@ pub proof fn reading_never_falls(from: [F16], to: [F16], a: F32, b: F32) {
     prove reading(from, to, a) <= to[step + 1].to_f32() <= reading(from, to, b)
   }
 }
+
+proof fn units_have_one_zero(count: Int) {
+  claim not identical(in_units(count), -0.0)
+
+  if -most_ticks <= count <= -1 { units_keep_order(count, -1) }
+  if 1 <= count <= most_ticks { units_keep_order(1, count) }
+  if count == 0 { prove identical(in_units(0), 0.0) }
+}
+
+pub proof fn reading_has_one_zero(from: [F16], to: [F16], x: F32) {
+  claim not identical(reading(from, to, x), -0.0)
+
+  units_have_one_zero(on_step(from, to, step_of(from, x) - 1, x))
+}
