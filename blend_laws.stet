@@ -80,8 +80,8 @@ pub proof fn dew_is_never_below_bubble(blend: Blend, pressure: F32) {
     exact.curves_keep_order(
       low.pressures, low.temperatures, high.pressures, high.temperatures, pressure,
     )
-    curve_keeps_order(low, pressure, pressure)
-    curve_keeps_order(high, pressure, pressure)
+    exact.reading_never_falls(low.pressures, low.temperatures, pressure, pressure)
+    exact.reading_never_falls(high.pressures, high.temperatures, pressure, pressure)
   }
 }
 
@@ -95,6 +95,22 @@ pub proof fn glide_is_never_negative(blend: Blend, pressure: F32) {
   if blend.temperature_at(:bubble, pressure) is :in_range(bubble)
       and blend.temperature_at(:dew, pressure) is :in_range(dew) {
     gap_is_not_negative(bubble, dew)
+  }
+}
+
+pub proof fn mean_is_halfway(blend: Blend, pressure: F32) {
+  claim if blend.mean_temperature_at(pressure) is :in_range(mean) {
+    blend.temperature_at(:bubble, pressure) is :in_range(bubble)
+      and blend.temperature_at(:dew, pressure) is :in_range(dew)
+      and bubble <= mean <= dew
+      and exact.is_halfway(bubble, mean, dew)
+  }
+
+  dew_is_never_below_bubble(blend, pressure)
+  if is_shared(blend, pressure) {
+    exact.reading_never_falls(blend.bubble.pressures, blend.bubble.temperatures, pressure, pressure)
+    exact.reading_never_falls(blend.dew.pressures, blend.dew.temperatures, pressure, pressure)
+    exact.midpoint_is_halfway(ticks_on(blend.bubble, pressure), ticks_on(blend.dew, pressure))
   }
 }
 

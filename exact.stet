@@ -3,7 +3,7 @@
 // A table's lookup rounds at each operation, so two curves that touch could give answers in the
 // wrong order. Here an answer is rounded from the exact line, and rounding keeps any order.
 
-part exact_proofs, side_proofs
+part error_proofs, exact_proofs, side_proofs
 
 import half { F16 }
 import ./answer { Answer }
@@ -21,7 +21,7 @@ fn ticks(value: F32) -> Int {
   Int(F64(value) * F64(ticks_per_unit))
 }
 
-fn from_ticks(count: Int) -> F32 { F32(count) / F32(ticks_per_unit) }
+pub fn from_ticks(count: Int) -> F32 { F32(F64(count) / F64(ticks_per_unit)) }
 
 // A step of a pair of columns, in ticks.
 data Line { x0: Int, x1: Int, y0: Int, y1: Int }
@@ -66,21 +66,21 @@ pub fn look_up(from: [F16], to: [F16], x: F32) -> Answer {
   if x > from[from.size - 1].to_f32() { return :above_range }
 
   proof reading_is_between_points(from, to, x)
-  :in_range(value_at(from, to, x))
+  :in_range(from_ticks(ticks_at(from, to, x)))
 }
 
-// The same, for an `x` that's known to be in range.
-pub fn value_at(from: [F16], to: [F16], x: F32) -> F32 {
+// The same in ticks, rounded down, for an `x` that's known to be in range.
+pub fn ticks_at(from: [F16], to: [F16], x: F32) -> Int {
   proved require are_columns(from, to) and covers(from, x)
 
-  claim identical(result, reading(from, to, x))
+  claim result == tick_reading(from, to, x) and -most_ticks <= result <= most_ticks
 
   step = step_at(from, x)
   proof any_step_gives_reading(from, to, step, x)
   proof step_stays_inside(from, to, step, x)
 
   Line { x0, x1, y0, y1 } = line_of(from, to, step)
-  from_ticks(y0 + Int(i128(ticks(x) - x0) * (y1 - y0) / (x1 - x0)))
+  y0 + Int(i128(ticks(x) - x0) * (y1 - y0) / (x1 - x0))
 }
 
 pub type Side = below | on | above

@@ -2,7 +2,7 @@
 
 part of exact
 
-const most_ticks = 65_504 << 46
+pub const most_ticks = 65_504 << 46
 
 pub spec fn are_columns(from: [F16], to: [F16]) -> Bool {
   from.size == to.size and is_column(from) and is_column(to)
@@ -24,8 +24,8 @@ spec fn in_ticks(value: F32) -> Int {
   if -65_504.0 <= value <= 65_504.0 { Int(F64(value) * 70_368_744_177_664.0) } else { 0 }
 }
 
-spec fn in_units(count: Int) -> F32 {
-  if -most_ticks <= count <= most_ticks { F32(count) / 70_368_744_177_664.0 } else { 0.0 }
+pub spec fn in_units(count: Int) -> F32 {
+  if -most_ticks <= count <= most_ticks { F32(F64(count) / 70_368_744_177_664.0) } else { 0.0 }
 }
 
 spec fn tick_at(entries: [F16], i: Int) -> Int {
@@ -46,12 +46,14 @@ spec fn on_step(from: [F16], to: [F16], step: Int, x: F32) -> Int {
   )
 }
 
-// What a lookup gives for an `x` that's in range.
-pub spec fn reading(from: [F16], to: [F16], x: F32) -> F32 {
+pub spec fn tick_reading(from: [F16], to: [F16], x: F32) -> Int {
   opaque
 
-  in_units(on_step(from, to, step_of(from, x) - 1, x))
+  on_step(from, to, step_of(from, x) - 1, x)
 }
+
+// What a lookup gives for an `x` that's in range.
+pub spec fn reading(from: [F16], to: [F16], x: F32) -> F32 { in_units(tick_reading(from, to, x)) }
 
 // Ticks lose nothing of this number.
 spec fn is_whole(value: F32) -> Bool {
@@ -95,10 +97,10 @@ proof fn ticks_keep_order(a: F32, b: F32) {
   prove F64(a) * 70_368_744_177_664.0 <= F64(b) * 70_368_744_177_664.0
 }
 
-proof fn units_keep_order(a: Int, b: Int) {
+pub proof fn units_keep_order(a: Int, b: Int) {
   require -most_ticks <= a <= b <= most_ticks
 
-  claim in_units(a) <= in_units(b)
+  claim -65_504.0 <= in_units(a) <= in_units(b) <= 65_504.0
 }
 
 proof fn step_is_whole(entries: [F16], step: Int) {
@@ -148,7 +150,7 @@ proof fn any_step_gives_reading(from: [F16], to: [F16], step: Int, x: F32) {
   require are_columns(from, to), holds(from, step, x)
 
   claim covers(from, x)
-  claim identical(reading(from, to, x), in_units(on_step(from, to, step, x)))
+  claim tick_reading(from, to, x) == on_step(from, to, step, x)
 
   rises_throughout(from)
   prove covers(from, x)
@@ -163,7 +165,6 @@ pub proof fn reading_is_between_points(from: [F16], to: [F16], x: F32) {
   require are_columns(from, to), covers(from, x)
 
   claim is_read_from(from, to, x, :in_range(reading(from, to, x)))
-  claim -65_504.0 <= reading(from, to, x) <= 65_504.0
 
   step = step_of(from, x) - 1
   y = reading(from, to, x)
@@ -181,31 +182,37 @@ pub proof fn reading_is_between_points(from: [F16], to: [F16], x: F32) {
 pub proof fn reading_never_falls(from: [F16], to: [F16], a: F32, b: F32) {
   require are_columns(from, to), covers(from, a), covers(from, b), a <= b
 
-  claim reading(from, to, a) <= reading(from, to, b)
+  claim -most_ticks <= tick_reading(from, to, a) <= tick_reading(from, to, b) <= most_ticks
+  claim -65_504.0 <= reading(from, to, a) <= reading(from, to, b) <= 65_504.0
 
   // Either both inputs are in one step, or an entry lies between them.
-  step = step_of(from, a) - 1
-  if holds(from, step, b) {
-    any_step_gives_reading(from, to, step, b)
-    step_is_whole(from, step)
-    step_is_whole(to, step)
-    step_stays_inside(from, to, step, a)
-    step_stays_inside(from, to, step, b)
+  (i, j) = (step_of(from, a) - 1, step_of(from, b) - 1)
+  step_stays_inside(from, to, i, a)
+  step_stays_inside(from, to, j, b)
+  any_step_gives_reading(from, to, i, a)
+  any_step_gives_reading(from, to, j, b)
+  if holds(from, i, b) {
+    any_step_gives_reading(from, to, i, b)
+    step_is_whole(from, i)
+    step_is_whole(to, i)
+    step_stays_inside(from, to, i, b)
     ticks_keep_order(a, b)
     line_never_falls(
-      tick_at(from, step),
-      tick_at(from, step + 1),
-      tick_at(to, step),
-      tick_at(to, step + 1),
+      tick_at(from, i),
+      tick_at(from, i + 1),
+      tick_at(to, i),
+      tick_at(to, i + 1),
       in_ticks(a),
       in_ticks(b),
     )
-    units_keep_order(on_step(from, to, step, a), on_step(from, to, step, b))
   } else {
-    reading_is_between_points(from, to, a)
-    reading_is_between_points(from, to, b)
-    prove reading(from, to, a) <= to[step + 1].to_f32() <= reading(from, to, b)
+    rises_throughout(from)
+    rises_throughout(to)
+    prove i + 1 <= j
+    ticks_keep_order(to[i + 1].to_f32(), to[j].to_f32())
   }
+
+  units_keep_order(tick_reading(from, to, a), tick_reading(from, to, b))
 }
 
 proof fn units_have_one_zero(count: Int) {
@@ -219,5 +226,5 @@ proof fn units_have_one_zero(count: Int) {
 pub proof fn reading_has_one_zero(from: [F16], to: [F16], x: F32) {
   claim not identical(reading(from, to, x), -0.0)
 
-  units_have_one_zero(on_step(from, to, step_of(from, x) - 1, x))
+  units_have_one_zero(tick_reading(from, to, x))
 }

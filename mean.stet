@@ -24,9 +24,11 @@ fn Blend.mean_at(self, pressure: F32) -> F32 {
 
   claim identical(result, mean_of(self, pressure))
 
-  bubble = exact.value_at(@bubble.pressures, @bubble.temperatures, pressure)
-  dew = exact.value_at(@dew.pressures, @dew.temperatures, pressure)
-  (bubble + dew) / 2.0
+  // Averaging the two rounded temperatures would round twice, and could put the true mean at an
+  // end of the shared range outside the range of means.
+  bubble = exact.ticks_at(@bubble.pressures, @bubble.temperatures, pressure)
+  dew = exact.ticks_at(@dew.pressures, @dew.temperatures, pressure)
+  exact.from_ticks((bubble + dew) / 2)
 }
 
 // The pressure that gives a mean temperature, which has to be between the means at the ends of the

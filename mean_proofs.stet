@@ -3,14 +3,18 @@
 
 part of saturation
 
-spec fn temperature_on(chart: Table, pressure: F32) -> F32 {
-  reading(chart.pressures, chart.temperatures, pressure)
+spec fn ticks_on(chart: Table, pressure: F32) -> Int {
+  exact.tick_reading(chart.pressures, chart.temperatures, pressure)
+}
+
+spec fn mean_in_ticks(blend: Blend, pressure: F32) -> Int {
+  (ticks_on(blend.bubble, pressure) + ticks_on(blend.dew, pressure)) / 2
 }
 
 spec fn mean_of(blend: Blend, pressure: F32) -> F32 {
   opaque
 
-  (temperature_on(blend.bubble, pressure) + temperature_on(blend.dew, pressure)) / 2.0
+  exact.in_units(mean_in_ticks(blend, pressure))
 }
 
 spec fn coldest_mean(blend: Blend) -> F32 { mean_of(blend, lowest_shared(blend)) }
@@ -48,39 +52,16 @@ spec fn along(blend: Blend, stretch: PressureRange, mean: F32) -> F32 {
   column.line(mean_of(blend, low), mean_of(blend, high), low, high, mean)
 }
 
-proof fn halfway_keeps_order(a: F32, b: F32, c: F32, d: F32) {
-  require -65_504.0 <= a <= c <= 65_504.0, -65_504.0 <= b <= d <= 65_504.0
-
-  claim -65_504.0 <= (a + b) / 2.0 <= (c + d) / 2.0 <= 65_504.0
-
-  prove a + b <= c + b <= c + d
-}
-
 proof fn mean_keeps_order(blend: Blend, low: F32, high: F32) {
   claim if is_shared(blend, low) and is_shared(blend, high) and low <= high {
     -65_504.0 <= mean_of(blend, low) <= mean_of(blend, high) <= 65_504.0
   }
 
   if is_shared(blend, low) and is_shared(blend, high) and low <= high {
-    curve_keeps_order(blend.bubble, low, high)
-    curve_keeps_order(blend.dew, low, high)
-    halfway_keeps_order(
-      temperature_on(blend.bubble, low),
-      temperature_on(blend.dew, low),
-      temperature_on(blend.bubble, high),
-      temperature_on(blend.dew, high),
-    )
+    exact.reading_never_falls(blend.bubble.pressures, blend.bubble.temperatures, low, high)
+    exact.reading_never_falls(blend.dew.pressures, blend.dew.temperatures, low, high)
+    exact.units_keep_order(mean_in_ticks(blend, low), mean_in_ticks(blend, high))
   }
-}
-
-proof fn curve_keeps_order(chart: Table, low: F32, high: F32) {
-  require covers(chart.pressures, low), covers(chart.pressures, high), low <= high
-
-  claim -65_504.0 <= temperature_on(chart, low) <= temperature_on(chart, high) <= 65_504.0
-
-  exact.reading_is_between_points(chart.pressures, chart.temperatures, low)
-  exact.reading_is_between_points(chart.pressures, chart.temperatures, high)
-  exact.reading_never_falls(chart.pressures, chart.temperatures, low, high)
 }
 
 proof fn mean_is_in_reach(blend: Blend, pressure: F32) {

@@ -196,8 +196,12 @@ test "the dew temperature is never below the bubble temperature" (seed: Int, any
   for pressure in probes(edit rng, all_pressures(bubble_points, dew_points)) {
     bubble = blend.temperature_at(:bubble, pressure).value() else continue
     dew = blend.temperature_at(:dew, pressure).value() else continue
-    expect bubble <= value_of(blend.mean_temperature_at(pressure)) <= dew
-    expect blend.mean_temperature_at(pressure) == :in_range(F32((F64(bubble) + dew) / 2.0))
+    mean = value_of(blend.mean_temperature_at(pressure))
+    expect bubble <= mean <= dew
+
+    // Each of the three was rounded to a whole 2^-46, and then to an F32.
+    rounding = F64(bubble.abs() + dew.abs()) * 6e-8 + 1e-14
+    expect (mean - (F64(bubble) + dew) / 2.0).abs() <= rounding
     expect value_of(blend.glide_at(pressure)).bits() == (dew - bubble).abs().bits()
 
     for line in probes(edit rng, [bubble, dew]) + [any_line] {

@@ -172,6 +172,12 @@ test "a wanted mean has to be between the means at the shared range's ends" {
   expect blend.pressure_at_mean(F32.nan()) == :not_a_number
 }
 
+// The dew temperature at 50 is 5.4, and averaging that as an F32 would give more than 0.7.
+test "the true mean at an end of the shared range is in range" {
+  blend = blend_of([(50.0, -4.0), (80.0, 10.0)], [(38.0, 0.0), (63.0, 11.25)])
+  expect blend.pressure_at_mean(0.7) == :in_range(50.0)
+}
+
 test "a shared range that's too narrow to move the mean still has a pressure for it" {
   blend = blend_of([(-60_000.0, 99.0), (0.001, 100.0)], [(0.0, 110.0), (60_000.0, 111.0)])
   expect blend.mean_temperature_at(each(F32(0), F32(0.001))) == :in_range(105.0)
