@@ -42,6 +42,54 @@ pub proof fn curve_never_falls(blend: Blend, curve: Curve, low: F32, high: F32) 
   }
 }
 
+// An answer is as far along its step as the input is, within 1/8,000. A round trip ends in the step
+// where it started, within 1/4,000 of that step.
+pub proof fn curve_pressure_comes_back(blend: Blend, curve: Curve, step: Int, start: F32) {
+  require 0 <= step < blend.size(curve) - 1
+  require blend.point(curve, step).pressure <= start <= blend.point(curve, step + 1).pressure
+
+  spec low = blend.point(curve, step)
+  spec high = blend.point(curve, step + 1)
+
+  claim blend.temperature_at(curve, start) is :in_range(found)
+    and (
+      fraction_of(low.temperature, high.temperature, found)
+        - fraction_of(low.pressure, high.pressure, start)
+    ).abs() <= 1.0 / 8000.0
+
+  claim blend.temperature_at(curve, start) is :in_range(found)
+    and blend.pressure_at(curve, found) is :in_range(end)
+    and low.pressure <= end <= high.pressure
+    and (end - start).abs() <= (high.pressure - low.pressure) / 4000.0
+
+  chart = blend.chart(curve)
+  exact.reading_keeps_fraction(chart.pressures, chart.temperatures, step, start)
+  exact.reading_back_is_near(chart.pressures, chart.temperatures, step, start)
+}
+
+pub proof fn curve_temperature_comes_back(blend: Blend, curve: Curve, step: Int, start: F32) {
+  require 0 <= step < blend.size(curve) - 1
+  require blend.point(curve, step).temperature <= start <= blend.point(curve, step + 1).temperature
+
+  spec low = blend.point(curve, step)
+  spec high = blend.point(curve, step + 1)
+
+  claim blend.pressure_at(curve, start) is :in_range(found)
+    and (
+      fraction_of(low.pressure, high.pressure, found)
+        - fraction_of(low.temperature, high.temperature, start)
+    ).abs() <= 1.0 / 8000.0
+
+  claim blend.pressure_at(curve, start) is :in_range(found)
+    and blend.temperature_at(curve, found) is :in_range(end)
+    and low.temperature <= end <= high.temperature
+    and (end - start).abs() <= (high.temperature - low.temperature) / 4000.0
+
+  chart = blend.chart(curve)
+  exact.reading_keeps_fraction(chart.temperatures, chart.pressures, step, start)
+  exact.reading_back_is_near(chart.temperatures, chart.pressures, step, start)
+}
+
 // As with a table, a line that may have liquid in it never shows superheat.
 pub proof fn wet_blend_shows_no_superheat(blend: Blend, i: Int, pressure: F32, line: F32) {
   require 0 <= i < blend.size(:dew)

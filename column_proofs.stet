@@ -104,7 +104,7 @@ proof fn scaling_keeps_fraction(y0: F32, y1: F32, t: F32) {
   prove y0 <= min(y0 + t * (y1 - y0), y1) <= y1
 }
 
-proof fn fraction_is_inside(x0: F32, x1: F32, x: F32) {
+pub proof fn fraction_is_inside(x0: F32, x1: F32, x: F32) {
   require is_wide_step(x0, x1), x0 <= x <= x1
 
   claim 0.0 <= fraction_of(x0, x1, x) <= 1.0
@@ -147,7 +147,7 @@ proof fn line_keeps_fraction(x0: F32, x1: F32, y0: F32, y1: F32, x: F32, y: F32)
   }
 }
 
-proof fn near_fractions_are_near(x0: F32, x1: F32, start: F32, between: F32, end: F32) {
+pub proof fn near_fractions_are_near(x0: F32, x1: F32, start: F32, between: F32, end: F32) {
   require is_wide_step(x0, x1), x0 <= start <= x1, x0 <= end <= x1
   require (between - fraction_of(x0, x1, start)).abs() <= 1.24e-4
   require (fraction_of(x0, x1, end) - between).abs() <= 1.24e-4

@@ -3,11 +3,12 @@
 // A table's lookup rounds at each operation, so two curves that touch could give answers in the
 // wrong order. Here an answer is rounded from the exact line, and rounding keeps any order.
 
-part error_proofs, exact_proofs, side_proofs
+part error_proofs, exact_proofs, fraction_proofs, side_proofs
 
 import half { F16 }
 import ./answer { Answer }
-import ./column { is_column, is_read_from, rises_throughout, step_of }
+import ./column { fraction_of, is_column, is_read_from, rises_throughout, step_of }
+import ./halves { halves_make_wide_steps, is_wide_step }
 
 // A tick is 2^-46, the finest at which the distance between any two halves fits in an Int. Every
 // half is a whole number of ticks, and neighbors are at least 2^22 of them apart.

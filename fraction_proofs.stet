@@ -1,0 +1,333 @@
+// Proves that an exact lookup is as near its straight line as a table's is. None of this is
+// compiled.
+
+part of exact
+
+spec fn ratio(numerator: Int, denominator: Int) -> F64 {
+  if 0 <= numerator <= denominator and 1 <= denominator <= 2 * most_ticks {
+    F64(numerator) / F64(denominator)
+  } else {
+    0.0
+  }
+}
+
+// The ratio that's left once its first binary digit is taken off.
+spec fn is_shifted(before: F64, digit: F64, after: F64) -> Bool {
+  0.0 <= before <= 1.0001
+    and 0.0 <= after <= 1.0001
+    and (before - (after + digit) / 2.0).abs() <= 1e-14
+}
+
+proof fn ratio_shifts(numerator: Int, denominator: Int) {
+  require 0 <= numerator <= denominator, 1 <= denominator <= 2 * most_ticks
+
+  claim if 2 * numerator <= denominator {
+    is_shifted(ratio(numerator, denominator), 0.0, ratio(2 * numerator, denominator))
+  }
+
+  claim if 2 * numerator > denominator {
+    is_shifted(ratio(numerator, denominator), 1.0, ratio(2 * numerator - denominator, denominator))
+  }
+
+  claim if 2 * numerator <= denominator {
+    ratio(numerator, denominator) <= 0.5 + 1e-13
+  } else {
+    ratio(numerator, denominator) >= 0.5 - 1e-13
+  }
+}
+
+proof fn shifting_doubles_gap(p: F64, q: F64, digit: F64, next_p: F64, next_q: F64, slack: Int) {
+  require 0.0 <= digit <= 1.0, is_shifted(p, digit, next_p), is_shifted(q, digit, next_q)
+  require 2 <= slack <= 2_000_000_000_000, next_p - next_q <= F64(2 * slack - 1) * 1e-12
+
+  claim p - q <= F64(slack) * 1e-12
+}
+
+// The prover doesn't relate a product of Ints to one of floats, so this compares two ratios a
+// binary digit at a time. The slack doubles with each digit, until any two ratios are within it.
+proof fn ratios_keep_order(a: Int, b: Int, c: Int, d: Int, slack: Int) {
+  require 0 <= a <= b, 1 <= b <= 2 * most_ticks, 0 <= c <= d, 1 <= d <= 2 * most_ticks
+  require a * d <= c * b, 2 <= slack <= 4_000_000_000_000
+  decreases 4_000_000_000_000 - slack
+
+  claim ratio(a, b) - ratio(c, d) <= F64(slack) * 1e-12
+
+  ratio_shifts(a, b)
+  ratio_shifts(c, d)
+  if slack > 2_000_000_000_000 { return }
+  if 2 * c <= d {
+    prove 2 * a <= b
+    ratios_keep_order(2 * a, b, 2 * c, d, 2 * slack - 1)
+    shifting_doubles_gap(ratio(a, b), ratio(c, d), 0.0, ratio(2 * a, b), ratio(2 * c, d), slack)
+  } else if 2 * a > b {
+    (next_a, next_c) = (2 * a - b, 2 * c - d)
+    ratios_keep_order(next_a, b, next_c, d, 2 * slack - 1)
+    shifting_doubles_gap(ratio(a, b), ratio(c, d), 1.0, ratio(next_a, b), ratio(next_c, d), slack)
+  }
+}
+
+proof fn one_tick_is_small(numerator: Int, denominator: Int) {
+  require 0 <= numerator < denominator, 2_800_000 <= denominator <= 2 * most_ticks
+
+  claim ratio(numerator + 1, denominator) - ratio(numerator, denominator) <= 3.6e-7
+}
+
+proof fn squeezed_is_near(low: F64, x: F64, high: F64) {
+  require 0.0 <= low <= 1.0001, 0.0 <= x <= 1.0001, 0.0 <= high <= 1.0001
+  require low - x <= F64(2) * 1e-12, x - high <= F64(2) * 1e-12, high - low <= 3.6e-7
+
+  claim (low - x).abs() <= 3.61e-7
+}
+
+proof fn line_keeps_ratio(x0: Int, x1: Int, y0: Int, y1: Int, x: Int) {
+  require x0 <= x <= x1, 1 <= x1 - x0 <= 2 * most_ticks, 2_800_000 <= y1 - y0 <= 2 * most_ticks
+
+  claim (ratio(line(x0, x1, y0, y1, x) - y0, y1 - y0) - ratio(x - x0, x1 - x0)).abs() <= 3.61e-7
+
+  (run, width, rise, height) = (x - x0, x1 - x0, line(x0, x1, y0, y1, x) - y0, y1 - y0)
+  line_never_falls(x0, x1, y0, y1, x, x)
+  prove rise * width <= run * height < (rise + 1) * width
+  ratio_shifts(run, width)
+  ratio_shifts(rise, height)
+  ratios_keep_order(rise, height, run, width, 2)
+  if rise < height {
+    ratio_shifts(rise + 1, height)
+    one_tick_is_small(rise, height)
+    ratios_keep_order(run, width, rise + 1, height, 2)
+    squeezed_is_near(ratio(rise, height), ratio(run, width), ratio(rise + 1, height))
+  } else {
+    ratios_keep_order(run, width, rise, height, 2)
+    squeezed_is_near(ratio(rise, height), ratio(run, width), ratio(rise, height))
+  }
+}
+
+// A step between two halves, with its ends in ticks.
+spec fn is_whole_step(low: F32, high: F32, first: Int, last: Int) -> Bool {
+  is_wide_step(low, high)
+    and -most_ticks <= first < last <= most_ticks
+    and F64(first) == F64(low) * scale
+    and F64(last) == F64(high) * scale
+}
+
+proof fn step_has_many_ticks(low: F32, high: F32, first: Int, last: Int) {
+  require is_whole_step(low, high, first, last)
+
+  claim last - first >= 2_800_000
+}
+
+// The same limits as `is_wide_step`, for a number in the step, in F64.
+spec fn is_in_wide_step(x: F64, width: F64) -> Bool {
+  3.99e-8 <= width <= 2e5 and -65_504.0 <= x <= 65_504.0 and x.abs() <= 2050.001 * width
+}
+
+proof fn step_is_wide_at(low: F32, high: F32, x: F32) {
+  require is_wide_step(low, high), low <= x <= high
+
+  claim is_in_wide_step(x, F64(high) - F64(low))
+}
+
+proof fn distance_is_near(low: F32, high: F32, x: F32) {
+  require -65_504.0 <= low <= x <= high <= 65_504.0, high - low >= 4e-8
+
+  claim (F64(x - low) - (F64(x) - F64(low))).abs() <= 6e-8 * (F64(high) - F64(low))
+  claim 0.0 <= F64(x) - F64(low) <= F64(high) - F64(low)
+
+  prove 0.0 <= F64(x) - F64(low) <= F64(high) - F64(low)
+  prove F64(high) - F64(low) >= 3.99e-8
+}
+
+proof fn quotient_is_near(a: F32, b: F32, run: F64, width: F64) {
+  require 0.0 <= a <= b, 4e-8 <= b <= 2e5, 0.0 <= run <= width, 3.99e-8 <= width <= 2e5
+  require (F64(a) - run).abs() <= 6e-8 * width, (F64(b) - width).abs() <= 6e-8 * width
+
+  claim (F64(a / b) - run / width).abs() <= 3e-7
+}
+
+// The number is within a tick of `count`, as an input is.
+spec fn is_truncated(value: F64, count: Int) -> Bool {
+  -most_ticks <= count <= most_ticks
+    and (value - F64(count) / scale).abs() <= value.abs() * 1e-14 + 1.5e-14
+}
+
+proof fn ticks_are_truncated(value: F32) {
+  require -65_504.0 <= value <= 65_504.0
+
+  claim is_truncated(value, in_ticks(value))
+}
+
+proof fn run_is_near(low: F64, x: F64, width: F64, first: Int, count: Int) {
+  require is_in_wide_step(low, width), is_in_wide_step(x, width), low <= x
+  require -most_ticks <= first <= count <= most_ticks, F64(first) == low * scale
+
+  spec miss = (F64(count - first) - (x - low) * scale).abs()
+
+  claim if F64(count) == x * scale { miss <= 1e-10 * width * scale }
+  claim if is_truncated(x, count) { miss <= 3.8e-7 * width * scale }
+  claim if is_rounded(x, F64(count) / scale) { miss <= 1.223e-4 * width * scale }
+}
+
+proof fn scaled_quotient_is_near(
+  run: F64,
+  width: F64,
+  numerator: F64,
+  denominator: F64,
+  miss: F64,
+) {
+  require 3.99e-8 <= width <= 2e5,
+    0.0 <= run <= width,
+    0.0 <= numerator <= denominator,
+    1.0 <= denominator <= 1e19
+  require 0.0 <= miss <= 0.001, (numerator - run * scale).abs() <= miss * width * scale
+  require (denominator - width * scale).abs() <= 1e-10 * width * scale
+
+  claim (run / width - numerator / denominator).abs() <= miss + 1e-9
+}
+
+proof fn quotient_is_inside(a: F64, b: F64) {
+  require 0.0 <= a <= b, 1e-8 <= b <= 1e19
+
+  claim 0.0 <= a / b <= 1.0001
+}
+
+proof fn floats_keep_order(a: Int, b: Int) {
+  require 0 <= a <= b, 1 <= b <= 2 * most_ticks
+
+  claim 0.0 <= F64(a) <= F64(b) and 1.0 <= F64(b) <= 1e19
+}
+
+proof fn fraction_is_ratio(low: F32, high: F32, x: F32, first: Int, last: Int, count: Int) {
+  require is_whole_step(low, high, first, last), low <= x <= high, first <= count <= last
+
+  spec miss = (F64(fraction_of(low, high, x)) - ratio(count - first, last - first)).abs()
+
+  claim if is_truncated(x, count) { miss <= 7e-7 }
+  claim if is_rounded(x, F64(count) / scale) { miss <= 1.227e-4 }
+
+  (run, width) = (F64(x) - F64(low), F64(high) - F64(low))
+  (numerator, denominator) = (F64(count - first), F64(last - first))
+  step_is_wide_at(low, high, low)
+  step_is_wide_at(low, high, x)
+  step_is_wide_at(low, high, high)
+  distance_is_near(low, high, x)
+  distance_is_near(low, high, high)
+  quotient_is_near(x - low, high - low, run, width)
+  run_is_near(low, x, width, first, count)
+  run_is_near(low, high, width, first, last)
+  column.fraction_is_inside(low, high, x)
+  quotient_is_inside(run, width)
+  floats_keep_order(count - first, last - first)
+  quotient_is_inside(numerator, denominator)
+  if is_truncated(x, count) {
+    scaled_quotient_is_near(run, width, numerator, denominator, 3.8e-7)
+    misses_add_up(
+      fraction_of(low, high, x),
+      run / width,
+      numerator / denominator,
+      3e-7,
+      3.8e-7 + 1e-9,
+    )
+  }
+
+  if is_rounded(x, F64(count) / scale) {
+    scaled_quotient_is_near(run, width, numerator, denominator, 1.223e-4)
+    misses_add_up(
+      fraction_of(low, high, x),
+      run / width,
+      numerator / denominator,
+      3e-7,
+      1.223e-4 + 1e-9,
+    )
+  }
+}
+
+proof fn misses_add_up(a: F64, b: F64, c: F64, first: F64, second: F64) {
+  require 0.0 <= a <= 1.0001,
+    0.0 <= b <= 1.0001,
+    0.0 <= c <= 1.0001,
+    0.0 <= first <= 1.0,
+    0.0 <= second <= 1.0
+  require (a - b).abs() <= first, (b - c).abs() <= second
+
+  claim (a - c).abs() <= first + second + 1e-12
+}
+
+proof fn fractions_are_near(input: F32, input_ratio: F64, output_ratio: F64, output: F32) {
+  require 0.0 <= input <= 1.0,
+    0.0 <= output <= 1.0,
+    0.0 <= input_ratio <= 1.0001,
+    0.0 <= output_ratio <= 1.0001
+  require (F64(input) - input_ratio).abs() <= 7e-7, (F64(output) - output_ratio).abs() <= 1.227e-4
+  require (output_ratio - input_ratio).abs() <= 3.61e-7
+
+  claim (output - input).abs() <= 1.24e-4
+}
+
+spec fn fraction_in(entries: [F16], step: Int, x: F32) -> F32 {
+  if 0 <= step < entries.size - 1 {
+    fraction_of(entries[step].to_f32(), entries[step + 1].to_f32(), x)
+  } else {
+    0.0
+  }
+}
+
+// The answer is as far along its step as the input is, to the same limit as a table's.
+pub proof fn reading_keeps_fraction(from: [F16], to: [F16], step: Int, x: F32) {
+  require are_columns(from, to), holds(from, step, x)
+
+  spec y = reading(from, to, x)
+
+  claim covers(from, x) and holds(to, step, y)
+  claim (fraction_in(to, step, y) - fraction_in(from, step, x)).abs() <= 1.24e-4
+
+  (x0, x1, y0, y1) =
+    (from[step].to_f32(), from[step + 1].to_f32(), to[step].to_f32(), to[step + 1].to_f32())
+  in_step = exact_line(from, to, step)
+  count = on_step(from, to, step, x)
+  any_step_gives_reading(from, to, step, x)
+  reading_is_between_points(from, to, x)
+  prove y0 <= y <= y1
+  step_is_whole(from, step)
+  step_is_whole(to, step)
+  step_stays_inside(from, to, step, x)
+  halves_make_wide_steps(from[step], from[step + 1])
+  halves_make_wide_steps(to[step], to[step + 1])
+  ticks_are_truncated(x)
+  units_are_rounded(count)
+  step_has_many_ticks(y0, y1, in_step.y0, in_step.y1)
+  fraction_is_ratio(x0, x1, x, in_step.x0, in_step.x1, in_ticks(x))
+  fraction_is_ratio(y0, y1, y, in_step.y0, in_step.y1, count)
+  line_keeps_ratio(in_step.x0, in_step.x1, in_step.y0, in_step.y1, in_ticks(x))
+  column.fraction_is_inside(x0, x1, x)
+  column.fraction_is_inside(y0, y1, y)
+  ratio_shifts(in_ticks(x) - in_step.x0, in_step.x1 - in_step.x0)
+  ratio_shifts(count - in_step.y0, in_step.y1 - in_step.y0)
+  fractions_are_near(
+    fraction_of(x0, x1, x),
+    ratio(in_ticks(x) - in_step.x0, in_step.x1 - in_step.x0),
+    ratio(count - in_step.y0, in_step.y1 - in_step.y0),
+    fraction_of(y0, y1, y),
+  )
+}
+
+pub proof fn reading_back_is_near(from: [F16], to: [F16], step: Int, start: F32) {
+  require are_columns(from, to), holds(from, step, start)
+
+  spec y = reading(from, to, start)
+  spec end = reading(to, from, y)
+
+  claim covers(to, y) and holds(from, step, end)
+  claim (end - start).abs() <= (from[step + 1].to_f32() - from[step].to_f32()) / 4000.0
+
+  reading_keeps_fraction(from, to, step, start)
+  reading_keeps_fraction(to, from, step, y)
+  halves_make_wide_steps(from[step], from[step + 1])
+  halves_make_wide_steps(to[step], to[step + 1])
+  column.fraction_is_inside(to[step].to_f32(), to[step + 1].to_f32(), y)
+  column.near_fractions_are_near(
+    from[step].to_f32(),
+    from[step + 1].to_f32(),
+    start,
+    fraction_in(to, step, y),
+    end,
+  )
+}
