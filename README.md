@@ -1,5 +1,5 @@
 # saturation
-Pressure–temperature tables for a refrigerant, in half precision, with superheat and subcooling. You supply the refrigerant's data points. A table takes four bytes a point, and answers in both directions by following a straight line between neighboring points.
+Pressure–temperature tables for a refrigerant, in half precision, with superheat and subcooling. You supply the refrigerant's data points. A table takes four bytes a point, and answers in both directions by following a straight line between neighboring points. For a refrigerant with glide, such as R-407C, use a [blend](#blends).
 
 Add it to a program with `stet add PATH_TO_THIS_FOLDER hvac/saturation`.
 
@@ -42,12 +42,82 @@ Many flaws make a long message, and a log line stops at about 1,000 bytes. So do
 
 demo/main.stet is a fuller program, which makes its table a constant, as firmware would. Build it with `stet build demo/main.stet -o tmp/demo`. bench/main.stet times the calls. On one x86-64 machine a lookup took 17 ns with 24 points, and 54 ns with 63,487, the most that half precision allows.
 
+## Blends
+A blend starts to boil at its bubble point, and finishes at its dew point, which is warmer. A `Blend` holds both curves, at four bytes a point, and always takes superheat from the dew curve and subcooling from the bubble curve.
+
+```stet
+import hvac/saturation { Blend, Point }
+
+fn main() {
+  // A made-up chart, in psig and °F. This fails if the two lists are swapped.
+  blend = Blend(
+    bubble_points: [
+      Point { pressure: 50.0, temperature: 20.0 },
+      Point { pressure: 80.0, temperature: 40.0 },
+      Point { pressure: 120.0, temperature: 60.0 },
+      Point { pressure: 225.0, temperature: 100.0 },
+    ],
+    dew_points: [
+      Point { pressure: 38.0, temperature: 20.0 },
+      Point { pressure: 63.0, temperature: 40.0 },
+      Point { pressure: 97.0, temperature: 60.0 },
+      Point { pressure: 196.0, temperature: 100.0 },
+    ],
+  )
+
+  // The gauge reads 63 psig, and the suction line is at 50 °F.
+  match blend.superheat(63.0, 50.0) {
+    :in_range(degrees) => Console.print("superheat {degrees.to_fixed(1)} °F")  // superheat 10.0 °F
+    :below_range | :above_range => Console.print("the pressure is outside the dew curve")
+    :not_a_number => Console.print("check the sensors")
+  }
+
+  match blend.state(63.0, 50.0) {
+    :in_range(state) => Console.print("the line holds {state}")  // the line holds vapor
+    :below_range | :above_range => Console.print("the pressure is outside the shared range")
+    :not_a_number => Console.print("check the sensors")
+  }
+
+  // The coil should average 40 °F.
+  match blend.pressure_at_mean(40.0) {
+    :in_range(psig) => Console.print("set {psig.to_fixed(1)} psig")  // set 72.0 psig
+    :below_range | :above_range | :not_a_number => Console.print("the chart has no such mean")
+  }
+}
+```
+
+A `curve` is `:bubble` or `:dew`. The *shared range* is the pressures that both curves cover, ends included.
+
+| Call | What it gives | Its range |
+|-|-|-|
+| `Blend(bubble_points, dew_points)` | A blend. The lists needn't have the same length, pressures or temperatures, and a pure refrigerant can use one list for both | |
+| `temperature_at(curve, pressure)` | The bubble or dew temperature | That curve's |
+| `pressure_at(curve, temperature)` | The bubble or dew pressure | That curve's |
+| `superheat(pressure, line_temperature)` | The line temperature less the dew temperature | The dew curve's |
+| `subcooling(pressure, line_temperature)` | The bubble temperature less the line temperature | The bubble curve's |
+| `glide_at(pressure)` | The dew temperature less the bubble temperature | Shared |
+| `mean_temperature_at(pressure)` | The temperature halfway between the two | Shared |
+| `pressure_at_mean(mean)` | The pressure that gives that mean temperature | Between the means at the shared range's ends |
+| `state(pressure, line_temperature)` | `:vapor` if superheat is positive, `:liquid` if subcooling is, and otherwise `:saturated` | Shared |
+| `size(curve)`, `point(curve, index)` | That curve's points after rounding. An index that isn't in it panics | |
+
+`state` returns a `StateAnswer`, which is an `Answer` with a state in place of the number. A line temperature that isn't finite gives `:not_a_number`, as it does for a table.
+
+`Blend` fails with the first of these that applies, and its refusal prints in plain words too.
+1. `:bad_lists(bubble, dew)`, if either list can't make a table. Each is the refusal that `Table` would give, or none for a sound list.
+2. `:no_shared_range(bubble, dew)`, with both rounded ranges of pressure, if they share one pressure or none.
+3. `:curves_cross(crossings)`, if the dew curve is anywhere colder than the bubble curve. That's judged exactly, on the rounded points and the straight lines between them, and the curves may touch. Each crossing gives a point's `curve` and `index`, and the `point` as you supplied it.
+
+**A round trip through the mean** stays in range. From a pressure, it ends within 1/1,000 of the widest step of pressure that either curve has at the trip's start or end. From a mean, it ends within 1/1,000 of the tallest step of temperature that either curve has at the pressure that was found. A realistic chart does far better: on the one above, both come back within 0.0001.
+
+A blend works out each line in whole numbers and rounds at the end, so that curves which touch never change places. So its answer can differ in the last digits from that of a table with the same points. It's also slower: with 24 points in each list, a lookup took 45 ns on the machine above, and `pressure_at_mean` took 1 µs. With 63,487 they took 130 ns and 9 µs.
+
 ## Choosing the points
 - **Use the gauge's own units.** Nothing is converted, so subtract the air's pressure from absolute data first. A vacuum is negative.
 - **Prefer kPa, bar or psi, and °C or °F.** Half precision keeps about three digits, and stops at 65,504, so pascals don't fit. Near room temperature it rounds kelvins by up to 0.125, and °C by less than 0.01.
 - **The range is that of the rounded points,** so an end point's own value can fall just outside it. In the example above, 248.4 is held as 248.375, so a reading of 248.4 is `:above_range`. Supply a point beyond each end of the range that you need. `point(0)` and `point(size() - 1)` are the exact ends.
 - **Between points, superheat reads high and subcooling reads low,** because a real curve bends away from the straight line. For the demo's R-134a, a point every 10 °C is off by up to 0.6 °C. Halving the spacing cuts that to about a quarter.
-- **A blend with glide needs two tables:** dew points for superheat, and bubble points for subcooling.
+- **Curves that nearly touch can cross once they're rounded,** and the blend is then refused. Giving both lists the same pressures avoids that.
 
 ## What's proved
 These hold for every table and every F32 input, with rounding taken into account. A table's points are the rounded ones that `point()` gives, and not the ones that you supplied.
@@ -64,18 +134,32 @@ These hold for every table and every F32 input, with rounding taken into account
 - `is_in_range()` is true, and `value()` gives the answer's number, exactly when the answer is `:in_range`.
 - The four lookups, `is_in_range()`, `value()`, `size()` and `point()` always finish, and never allocate, free or panic, as long as `point()` is given an index that's in the table.
 
+These hold for every blend and every F32 input.
+- Two lists are accepted exactly when each makes a table, their ranges share more than one pressure, and no point is on the wrong side of the other curve. The blend then holds those two tables' points. Building one always finishes, and never panics.
+- A refusal is for the first of those that fails. It gives what `Table` says of each list, or both true ranges, or else every point on the wrong side and no other, once each, as you supplied them, in order and bubble first.
+- Each curve keeps the rules above for lookups and round trips, with the same limits. So do superheat, on the dew curve, and subcooling, on the bubble curve.
+- At no pressure is the dew temperature below the bubble temperature, and no line shows both positive superheat and positive subcooling.
+- Glide, mean and state have a value exactly when the pressure is in the shared range, and for a state the line temperature is finite. Otherwise they say rightly why not.
+- Glide is the dew temperature less the bubble temperature, and is never negative or -0. The mean lies between the two, and is halfway but for the rounding of an F32.
+- The state is vapor exactly when superheat is positive, and liquid exactly when subcooling is.
+- `pressure_at_mean` has a value exactly when the mean is between those at the shared range's ends, and otherwise says rightly why not. The value is never below a point of either curve whose mean is the wanted one or colder, nor above a point whose mean is warmer.
+- A higher pressure never gives a lower mean, nor a higher mean a lower pressure, and a round trip from either side stays in range. How near it ends is only tested.
+- Every call that reads a blend or a `StateAnswer` always finishes, and never allocates, frees or panics, as long as `point()` is given an index that's in the curve.
+
 ## Where the proofs stop
-- They assume std's claims, including those about `half`, and that memory doesn't run out while a table is built.
+- They assume std's claims, including those about `half`, and that memory doesn't run out while a table or a blend is built.
 - The limits on error are measured from the rounded points and the straight lines between them, and in F32 arithmetic. So a line that's really saturated can show a little superheat or subcooling, even at a point that you supplied: the demo's last one shows 0.01 °C of superheat.
+- Swapped lists are caught because their curves cross. Two lists whose curves are the same line wherever they overlap are accepted either way round.
 - Nothing checks that your points are a real refrigerant's, or that a line temperature is believable. A broken probe that reads -1,000 °C still gives `:in_range`.
 - That a call never allocates or frees is checked by the compiler in this package's own native build. To have it checked in your program, put `claim never allocates` and `claim never frees` on your loop. A JavaScript build doesn't check them.
 - The index given to `point()` is checked at run time, unless the compiler proves it in your code.
 
 ## What's only tested
 - That rounding picks the nearest half, which is tried on both sides of every halfway point.
-- How a refusal is worded, and that its message has every flaw.
-- That `point()` panics on an index that isn't in the table.
-- That a table takes four bytes a point, plus at most 256 whatever its size. Building one needs eight more a point, until it returns.
-- That a value is within a millionth of the exact straight line, measured against the larger of its step's ends. On a wide step that's much closer than what's proved, and so is a round trip. On the demo's R-134a, one comes back within 0.001 kPa or 0.0001 °C.
+- How a refusal is worded, and that its message has every flaw or crossing.
+- That `point()` panics on an index that isn't in the table or the curve.
+- That a table takes four bytes a point, plus at most 256 whatever its size. Building one needs eight more a point, until it returns. A blend is the same, with at most 512.
+- How near a round trip through a blend's mean ends.
+- That a value from a table or a blend's curve is within a millionth of the exact straight line, measured against the larger of its step's ends. On a wide step that's much closer than what's proved, and so is a round trip. On the demo's R-134a, one comes back within 0.001 kPa or 0.0001 °C.
 - How close a coarse table comes to the demo's figures for R-134a, which way it errs, and how that improves with closer points.
-- The example and the refusal above, which test/readme.sh builds and runs as a user would.
+- The two examples and the table's refusal above, which test/readme.sh builds and runs as a user would.

@@ -12,18 +12,21 @@ fail() {
   exit 1
 }
 
-# The example is the block of Stet, and its output is in the comment after a print.
+# Each example is a block of Stet, and its output is in the comments after its prints.
 cd "$work"
 stet new app tool empty
 cd app
 stet add "$package" hvac/saturation
-sed -n '/^```stet$/,/^```$/p' "$package/README.md" | grep -v '^```' > src/main.stet
-shown=$(sed -n 's|.*Console\.print(.*)  // ||p' src/main.stet)
-[ -n "$shown" ] || fail "the example shows no output"
+for example in 1 2; do
+  awk -v wanted="$example" '/^```/ { inside = ($0 == "```stet" && ++seen == wanted); next } inside' \
+    "$package/README.md" > src/main.stet
+  shown=$(sed -n 's|.*Console\.print(.*)  // ||p' src/main.stet)
+  [ -n "$shown" ] || fail "example $example shows no output"
 
-stet build src/main.stet -o tmp/example
-printed=$(tmp/example)
-[ "$printed" = "$shown" ] || fail "the example shows '$shown', but prints '$printed'"
+  stet build src/main.stet -o tmp/example
+  printed=$(tmp/example)
+  [ "$printed" = "$shown" ] || fail "example $example shows '$shown', but prints '$printed'"
+done
 
 # The refusal that it shows is the first flaw in the demo's.
 cd "$package"
