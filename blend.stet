@@ -148,11 +148,7 @@ pub fn Blend.point(self, curve: Curve, index: Int) -> Point {
 pub fn Blend.temperature_at(self, curve: Curve, pressure: F32) -> Answer {
   spec held = @chart(curve)
 
-  claim is_read_from(held.pressures, held.temperatures, pressure, result)
-  claim if result is :in_range(found) {
-    identical(found, reading(held.pressures, held.temperatures, pressure))
-  }
-
+  claim is_answer_for(held.pressures, held.temperatures, pressure, result)
   claim never allocates
   claim never frees
   claim never panics
@@ -166,11 +162,7 @@ pub fn Blend.temperature_at(self, curve: Curve, pressure: F32) -> Answer {
 pub fn Blend.pressure_at(self, curve: Curve, temperature: F32) -> Answer {
   spec held = @chart(curve)
 
-  claim is_read_from(held.temperatures, held.pressures, temperature, result)
-  claim if result is :in_range(found) {
-    identical(found, reading(held.temperatures, held.pressures, temperature))
-  }
-
+  claim is_answer_for(held.temperatures, held.pressures, temperature, result)
   claim never allocates
   claim never frees
   claim never panics

@@ -19,6 +19,23 @@ pub proof fn in_range_means_inside_curve(blend: Blend, curve: Curve, x: F32) {
   claim blend.pressure_at(curve, x).is_in_range() == (first.temperature <= x <= last.temperature)
 }
 
+// As with a table, a value is exact at a point, and stays between the neighboring points elsewhere.
+pub proof fn curve_is_read_between_points(blend: Blend, curve: Curve, x: F32) {
+  spec held = blend.chart(curve)
+
+  claim is_read_from(held.pressures, held.temperatures, x, blend.temperature_at(curve, x))
+  claim is_read_from(held.temperatures, held.pressures, x, blend.pressure_at(curve, x))
+
+  chart = blend.chart(curve)
+  if covers(chart.pressures, x) {
+    exact.reading_is_between_points(chart.pressures, chart.temperatures, x)
+  }
+
+  if covers(chart.temperatures, x) {
+    exact.reading_is_between_points(chart.temperatures, chart.pressures, x)
+  }
+}
+
 pub proof fn curve_never_falls(blend: Blend, curve: Curve, low: F32, high: F32) {
   require low <= high
 
@@ -98,6 +115,7 @@ pub proof fn wet_blend_shows_no_superheat(blend: Blend, i: Int, pressure: F32, l
   claim if blend.superheat(pressure, line) is :in_range(degrees) { degrees <= 0.0 }
 
   if line.is_finite() and blend.temperature_at(:dew, pressure) is :in_range(dew) {
+    curve_is_read_between_points(blend, :dew, pressure)
     prove dew >= blend.point(:dew, i).temperature
     difference_is_not_positive(line, dew)
   }
@@ -111,6 +129,7 @@ pub proof fn flashing_blend_shows_no_subcooling(blend: Blend, i: Int, pressure: 
   claim if blend.subcooling(pressure, line) is :in_range(degrees) { degrees <= 0.0 }
 
   if line.is_finite() and blend.temperature_at(:bubble, pressure) is :in_range(bubble) {
+    curve_is_read_between_points(blend, :bubble, pressure)
     prove bubble <= blend.point(:bubble, i).temperature
     difference_is_not_positive(bubble, line)
   }
@@ -226,6 +245,7 @@ pub proof fn mean_comes_back(blend: Blend, start: F32) {
     blend.mean_temperature_at(pressure).is_in_range()
   }
 
+  shared_range_is_wide(blend)
   mean_keeps_order(blend, lowest_shared(blend), start)
   mean_keeps_order(blend, start, highest_shared(blend))
 }

@@ -13,15 +13,25 @@ spec fn is_shared(blend: Blend, pressure: F32) -> Bool {
   covers(blend.bubble.pressures, pressure) and covers(blend.dew.pressures, pressure)
 }
 
+spec fn first_pressure(chart: Table) -> F32 { chart.pressures[0].to_f32() }
+spec fn last_pressure(chart: Table) -> F32 { chart.pressures[chart.pressures.size - 1].to_f32() }
+
 spec fn lowest_shared(blend: Blend) -> F32 {
-  max(blend.point(:bubble, 0).pressure, blend.point(:dew, 0).pressure)
+  max(first_pressure(blend.bubble), first_pressure(blend.dew))
 }
 
 spec fn highest_shared(blend: Blend) -> F32 {
-  min(
-    blend.point(:bubble, blend.size(:bubble) - 1).pressure,
-    blend.point(:dew, blend.size(:dew) - 1).pressure,
-  )
+  min(last_pressure(blend.bubble), last_pressure(blend.dew))
+}
+
+proof fn shared_range_is_wide(blend: Blend) {
+  claim -65_504.0 <= lowest_shared(blend) < highest_shared(blend) <= 65_504.0
+  claim is_shared(blend, lowest_shared(blend)) and is_shared(blend, highest_shared(blend))
+
+  column.rises_throughout(blend.bubble.pressures)
+  column.rises_throughout(blend.dew.pressures)
+  prove first_pressure(blend.bubble) < last_pressure(blend.bubble)
+  prove first_pressure(blend.dew) < last_pressure(blend.dew)
 }
 
 // An answer has a value just if the input is from `low` to `high`, and otherwise says why not.
@@ -93,7 +103,7 @@ spec fn are_in_order(crossings: [Crossing]) -> Bool {
 }
 
 spec fn is_range_of(range: PressureRange, chart: Table) -> Bool {
-  range.low == chart.point(0).pressure and range.high == chart.point(chart.size() - 1).pressure
+  range.low == first_pressure(chart) and range.high == last_pressure(chart)
 }
 
 proof fn gap_is_not_negative(low: F32, high: F32) {

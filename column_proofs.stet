@@ -65,7 +65,9 @@ pub proof fn line_never_falls(x0: F32, x1: F32, y0: F32, y1: F32, a: F32, b: F32
 // Returns the step that `x` is in, as the position of its upper entry.
 pub spec fn step_of(entries: [F16], x: F32) -> Int {
   claim if is_column(entries) and entries[0].to_f32() <= x <= entries[entries.size - 1].to_f32() {
-    1 <= result < entries.size and entries[result - 1].to_f32() <= x <= entries[result].to_f32()
+    1 <= result < entries.size
+      and entries[result - 1].to_f32() <= x <= entries[result].to_f32()
+      and (x < entries[result].to_f32() or result == entries.size - 1)
   }
 
   last = entries.size - 1

@@ -2,6 +2,9 @@
 //
 // A table's lookup rounds at each operation, so two curves that touch could give answers in the
 // wrong order. Here an answer is rounded from the exact line, and rounding keeps any order.
+//
+// No proof of the code may lean on `half_is_whole`, which is for the laws alone. The prover can't
+// repeat that lemma in a program that imports the package, so such a program couldn't be released.
 
 part error_proofs, exact_proofs, fraction_proofs, side_proofs
 
@@ -31,9 +34,12 @@ data Line { x0: Int, x1: Int, y0: Int, y1: Int }
 fn step_at(from: [F16], x: F32) -> Int {
   proved require is_column(from) and covers(from, x)
 
-  claim holds(from, result, x)
+  claim result == step_of(from, x) - 1 and holds(from, result, x)
 
-  from[1..from.size - 1].partition_point(entry => entry.to_f32() <= x)
+  step = from[1..from.size - 1].partition_point(entry => entry.to_f32() <= x)
+  prove holds(from, step, x) and (x < from[step + 1].to_f32() or step == from.size - 2)
+  proof rises_throughout(from)
+  step
 }
 
 fn line_of(from: [F16], to: [F16], step: Int) -> Line {
@@ -41,11 +47,11 @@ fn line_of(from: [F16], to: [F16], step: Int) -> Line {
 
   claim result.x0 == tick_at(from, step) and result.x1 == tick_at(from, step + 1)
   claim result.y0 == tick_at(to, step) and result.y1 == tick_at(to, step + 1)
-  claim -most_ticks <= result.x0 < result.x1 <= most_ticks
-  claim -most_ticks <= result.y0 < result.y1 <= most_ticks
+  claim -most_ticks <= result.x0 <= result.x1 <= most_ticks
+  claim -most_ticks <= result.y0 <= result.y1 <= most_ticks
 
-  proof step_is_whole(from, step)
-  proof step_is_whole(to, step)
+  proof step_never_falls(from, step)
+  proof step_never_falls(to, step)
 
   Line {
     x0: ticks(from[step].to_f32()),
@@ -59,14 +65,13 @@ fn line_of(from: [F16], to: [F16], step: Int) -> Line {
 pub fn look_up(from: [F16], to: [F16], x: F32) -> Answer {
   proved require are_columns(from, to)
 
-  claim is_read_from(from, to, x, result)
-  claim if result is :in_range(y) { identical(y, reading(from, to, x)) }
+  claim is_answer_for(from, to, x, result)
 
   if x.is_nan() { return :not_a_number }
   if x < from[0].to_f32() { return :below_range }
   if x > from[from.size - 1].to_f32() { return :above_range }
 
-  proof reading_is_between_points(from, to, x)
+  proof reading_never_falls(from, to, x, x)
   :in_range(from_ticks(ticks_at(from, to, x)))
 }
 
@@ -77,11 +82,12 @@ pub fn ticks_at(from: [F16], to: [F16], x: F32) -> Int {
   claim result == tick_reading(from, to, x) and -most_ticks <= result <= most_ticks
 
   step = step_at(from, x)
-  proof any_step_gives_reading(from, to, step, x)
   proof step_stays_inside(from, to, step, x)
 
   Line { x0, x1, y0, y1 } = line_of(from, to, step)
-  y0 + Int(i128(ticks(x) - x0) * (y1 - y0) / (x1 - x0))
+  run = ticks(x) - x0
+  if run == 0 { return y0 }
+  y0 + Int(i128(run) * (y1 - y0) / (x1 - x0))
 }
 
 pub type Side = below | on | above
@@ -94,11 +100,8 @@ pub fn side_of(from: [F16], to: [F16], x: F32, y: F32) -> Side? {
 
   if x < from[0].to_f32() or x > from[from.size - 1].to_f32() { return none }
 
-  step = step_at(from, x)
-  proof any_step_gives_side(from, to, step, x, y)
-
   // These products can have 82 significant bits, so even an F64 would misjudge a close point.
-  Line { x0, x1, y0, y1 } = line_of(from, to, step)
+  Line { x0, x1, y0, y1 } = line_of(from, to, step_at(from, x))
   point_rise = i128(ticks(y) - y0) * (x1 - x0)
   line_rise = i128(ticks(x) - x0) * (y1 - y0)
   if point_rise < line_rise { :below } else if point_rise > line_rise { :above } else { :on }

@@ -32,6 +32,17 @@ spec fn tick_at(entries: [F16], i: Int) -> Int {
   if 0 <= i < entries.size { in_ticks(entries[i].to_f32()) } else { 0 }
 }
 
+spec data ExactLine { x0: Int, x1: Int, y0: Int, y1: Int }
+
+spec fn exact_line(from: [F16], to: [F16], step: Int) -> ExactLine {
+  ExactLine {
+    x0: tick_at(from, step),
+    x1: tick_at(from, step + 1),
+    y0: tick_at(to, step),
+    y1: tick_at(to, step + 1),
+  }
+}
+
 spec fn line(x0: Int, x1: Int, y0: Int, y1: Int, x: Int) -> Int {
   if x0 < x1 { y0 + (x - x0) * (y1 - y0) / (x1 - x0) } else { y0 }
 }
@@ -54,6 +65,16 @@ pub spec fn tick_reading(from: [F16], to: [F16], x: F32) -> Int {
 
 // What a lookup gives for an `x` that's in range.
 pub spec fn reading(from: [F16], to: [F16], x: F32) -> F32 { in_units(tick_reading(from, to, x)) }
+
+pub spec fn is_answer_for(from: [F16], to: [F16], x: F32, answer: Answer) -> Bool {
+  from.size > 0 and match answer {
+    :not_a_number => x.is_nan()
+    :below_range => x < from[0].to_f32()
+    :above_range => x > from[from.size - 1].to_f32()
+    :in_range(y) =>
+      covers(from, x) and identical(y, reading(from, to, x)) and -65_504.0 <= y <= 65_504.0
+  }
+}
 
 // Ticks lose nothing of this number.
 spec fn is_whole(value: F32) -> Bool {
@@ -103,6 +124,14 @@ pub proof fn units_keep_order(a: Int, b: Int) {
   claim -65_504.0 <= in_units(a) <= in_units(b) <= 65_504.0
 }
 
+proof fn step_never_falls(entries: [F16], step: Int) {
+  require is_column(entries), 0 <= step < entries.size - 1
+
+  claim -most_ticks <= tick_at(entries, step) <= tick_at(entries, step + 1) <= most_ticks
+
+  ticks_keep_order(entries[step].to_f32(), entries[step + 1].to_f32())
+}
+
 proof fn step_is_whole(entries: [F16], step: Int) {
   require is_column(entries), 0 <= step < entries.size - 1
 
@@ -115,10 +144,12 @@ proof fn step_is_whole(entries: [F16], step: Int) {
 }
 
 proof fn line_never_falls(x0: Int, x1: Int, y0: Int, y1: Int, a: Int, b: Int) {
-  require x0 <= a <= b <= x1, x0 < x1, y0 < y1
+  require x0 <= a <= b <= x1, y0 <= y1
 
   claim y0 <= line(x0, x1, y0, y1, a) <= line(x0, x1, y0, y1, b) <= y1
-  claim line(x0, x1, y0, y1, x0) == y0 and line(x0, x1, y0, y1, x1) == y1
+  claim if x0 < x1 {
+    line(x0, x1, y0, y1, x0) == y0 and line(x0, x1, y0, y1, x1) == y1
+  }
 }
 
 proof fn step_stays_inside(from: [F16], to: [F16], step: Int, x: F32) {
@@ -126,23 +157,27 @@ proof fn step_stays_inside(from: [F16], to: [F16], step: Int, x: F32) {
 
   claim tick_at(from, step) <= in_ticks(x) <= tick_at(from, step + 1)
   claim tick_at(to, step) <= on_step(from, to, step, x) <= tick_at(to, step + 1)
-  claim if x == from[step].to_f32() { on_step(from, to, step, x) == tick_at(to, step) }
-  claim if x == from[step + 1].to_f32() { on_step(from, to, step, x) == tick_at(to, step + 1) }
 
-  step_is_whole(from, step)
-  step_is_whole(to, step)
+  step_never_falls(to, step)
   ticks_keep_order(from[step].to_f32(), x)
   ticks_keep_order(x, from[step + 1].to_f32())
+  ExactLine { x0, x1, y0, y1 } = exact_line(from, to, step)
+  line_never_falls(x0, x1, y0, y1, in_ticks(x), in_ticks(x))
+}
+
+proof fn step_is_exact_at_ends(from: [F16], to: [F16], step: Int, x: F32) {
+  require are_columns(from, to), holds(from, step, x)
+
+  claim if x == from[step].to_f32() { on_step(from, to, step, x) == tick_at(to, step) }
+  claim if x == from[step + 1].to_f32() { on_step(from, to, step, x) == tick_at(to, step + 1) }
+  claim if x == from[step + 1].to_f32() { in_ticks(x) == tick_at(from, step + 1) }
+
+  step_is_whole(from, step)
+  step_stays_inside(from, to, step, x)
   if x == from[step].to_f32() { ticks_keep_order(x, from[step].to_f32()) }
   if x == from[step + 1].to_f32() { ticks_keep_order(from[step + 1].to_f32(), x) }
-  line_never_falls(
-    tick_at(from, step),
-    tick_at(from, step + 1),
-    tick_at(to, step),
-    tick_at(to, step + 1),
-    in_ticks(x),
-    in_ticks(x),
-  )
+  ExactLine { x0, x1, y0, y1 } = exact_line(from, to, step)
+  line_never_falls(x0, x1, y0, y1, in_ticks(x), in_ticks(x))
 }
 
 // An entry is in two steps, and they agree there.
@@ -156,8 +191,8 @@ proof fn any_step_gives_reading(from: [F16], to: [F16], step: Int, x: F32) {
   prove covers(from, x)
   other = step_of(from, x) - 1
   prove step - 1 <= other <= step + 1
-  step_stays_inside(from, to, step, x)
-  step_stays_inside(from, to, other, x)
+  step_is_exact_at_ends(from, to, step, x)
+  step_is_exact_at_ends(from, to, other, x)
   prove on_step(from, to, step, x) == on_step(from, to, other, x)
 }
 
@@ -170,6 +205,7 @@ pub proof fn reading_is_between_points(from: [F16], to: [F16], x: F32) {
   y = reading(from, to, x)
   step_is_whole(to, step)
   step_stays_inside(from, to, step, x)
+  step_is_exact_at_ends(from, to, step, x)
   units_keep_order(tick_at(to, step), on_step(from, to, step, x))
   units_keep_order(on_step(from, to, step, x), tick_at(to, step + 1))
   prove to[step].to_f32() <= y <= to[step + 1].to_f32()
@@ -189,22 +225,12 @@ pub proof fn reading_never_falls(from: [F16], to: [F16], a: F32, b: F32) {
   (i, j) = (step_of(from, a) - 1, step_of(from, b) - 1)
   step_stays_inside(from, to, i, a)
   step_stays_inside(from, to, j, b)
-  any_step_gives_reading(from, to, i, a)
-  any_step_gives_reading(from, to, j, b)
-  if holds(from, i, b) {
-    any_step_gives_reading(from, to, i, b)
-    step_is_whole(from, i)
-    step_is_whole(to, i)
-    step_stays_inside(from, to, i, b)
+  prove tick_reading(from, to, a) == on_step(from, to, i, a)
+  prove tick_reading(from, to, b) == on_step(from, to, j, b)
+  if i == j {
     ticks_keep_order(a, b)
-    line_never_falls(
-      tick_at(from, i),
-      tick_at(from, i + 1),
-      tick_at(to, i),
-      tick_at(to, i + 1),
-      in_ticks(a),
-      in_ticks(b),
-    )
+    ExactLine { x0, x1, y0, y1 } = exact_line(from, to, i)
+    line_never_falls(x0, x1, y0, y1, in_ticks(a), in_ticks(b))
   } else {
     rises_throughout(from)
     rises_throughout(to)

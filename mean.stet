@@ -49,6 +49,9 @@ pub fn Blend.pressure_at_mean(self, mean: F32) -> Answer {
   claim never panics
   claim terminates
 
+  proof shared_range_is_wide(self)
+  proof mean_keeps_order(self, lowest_shared(self), highest_shared(self))
+
   shared = shared_range(@bubble, @dew)
   (coldest, warmest) = (@mean_at(shared.low), @mean_at(shared.high))
   if mean.is_nan() { return :not_a_number }
@@ -69,6 +72,7 @@ fn Blend.stretch_for(self, mean: F32) -> PressureRange {
 
   claim is_stretch_for(self, mean, result)
 
+  proof shared_range_is_wide(self)
   stretch = overlap(@step_for(@bubble, mean), @step_for(@dew, mean))
   prove is_shared(self, stretch.low) and is_shared(self, stretch.high)
   proof mean_keeps_order(self, stretch.low, lowest_shared(self))
@@ -82,8 +86,8 @@ fn Blend.stretch_for(self, mean: F32) -> PressureRange {
 
 // Returns the step of one of the blend's tables in which the mean temperature passes `mean`.
 fn Blend.step_for(self, chart: Table, mean: F32) -> PressureRange {
-  proved require chart.point(0).pressure <= lowest_shared(self)
-    and highest_shared(self) <= chart.point(chart.size() - 1).pressure
+  proved require first_pressure(chart) <= lowest_shared(self)
+    and highest_shared(self) <= last_pressure(chart)
 
   claim has_point_at(chart, result.low) and has_point_at(chart, result.high)
   claim has_none_inside(chart, result)
@@ -91,6 +95,7 @@ fn Blend.step_for(self, chart: Table, mean: F32) -> PressureRange {
   claim is_before(self, result.low, mean) and not is_before(self, result.high, mean)
 
   proof column.rises_throughout(chart.pressures)
+  proof shared_range_is_wide(self)
 
   inner = chart.pressures[1..chart.size() - 1]
   step = inner.partition_point(entry => @comes_before(entry.to_f32(), mean))
@@ -101,7 +106,6 @@ fn Blend.step_for(self, chart: Table, mean: F32) -> PressureRange {
     not is_before(self, chart.pressures[step + 1].to_f32(), mean)
   }
 
-  prove lowest_shared(self) < highest_shared(self)
   PressureRange { low: chart.point(step).pressure, high: chart.point(step + 1).pressure }
 }
 

@@ -11,7 +11,7 @@ import half { F16 }
 import ./answer
 import ./blend_refusal
 import ./column { fraction_of, interpolate, is_column, is_on_line, is_read_from, look_up }
-import ./exact { covers, exact_side, reading }
+import ./exact { covers, exact_side, is_answer_for }
 import ./halves { is_near }
 import ./refusal { find_flaws, is_in_order, is_true_of, names_every_fault, survives_rounding }
 

@@ -52,8 +52,7 @@ proof fn any_step_gives_side(from: [F16], to: [F16], step: Int, x: F32, y: F32) 
     i = min(step, other)
     step_is_whole(from, i)
     step_is_whole(from, i + 1)
-    step_stays_inside(from, to, i, x)
-    step_stays_inside(from, to, i + 1, x)
+    step_is_exact_at_ends(from, to, i, x)
     prove in_ticks(x) == tick_at(from, i + 1)
     lines_agree_where_they_meet(
       tick_at(from, i),
@@ -66,8 +65,6 @@ proof fn any_step_gives_side(from: [F16], to: [F16], step: Int, x: F32, y: F32) 
     )
   }
 }
-
-spec data ExactLine { x0: Int, x1: Int, y0: Int, y1: Int }
 
 // How far the second line is above the first at `x`, times both their widths.
 spec fn gap(a: ExactLine, b: ExactLine, x: Int) -> Int {
@@ -155,15 +152,6 @@ proof fn lines_keep_order(a: ExactLine, b: ExactLine, x: Int) {
   prove if a.x1 <= b.x1 { gap(a, b, a.x1) >= 0 } else { gap(a, b, b.x1) >= 0 }
   gap_is_straight(a, b, max(a.x0, b.x0), x, min(a.x1, b.x1))
   rounding_down_keeps_gap(a, b, x)
-}
-
-spec fn exact_line(from: [F16], to: [F16], step: Int) -> ExactLine {
-  ExactLine {
-    x0: tick_at(from, step),
-    x1: tick_at(from, step + 1),
-    y0: tick_at(to, step),
-    y1: tick_at(to, step + 1),
-  }
 }
 
 // No point of the first curve is on that side of the second.
