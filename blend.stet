@@ -100,10 +100,6 @@ fn find_crossings(curve: Curve, supplied: [Point], own: Table, other: Table) -> 
 
   var crossings = List<Crossing>()
   for index, point in supplied {
-    invariant every i in 0..index {
-      not is_wrong_at(curve, own, other, i) or names_point(crossings, curve, i)
-    }
-
     invariant every crossing in crossings { crossing.curve == curve and crossing.index < index }
 
     held = own.point(index)

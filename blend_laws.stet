@@ -116,7 +116,6 @@ pub proof fn wet_blend_shows_no_superheat(blend: Blend, i: Int, pressure: F32, l
 
   if line.is_finite() and blend.temperature_at(:dew, pressure) is :in_range(dew) {
     curve_is_read_between_points(blend, :dew, pressure)
-    prove dew >= blend.point(:dew, i).temperature
     difference_is_not_positive(line, dew)
   }
 }
@@ -130,7 +129,6 @@ pub proof fn flashing_blend_shows_no_subcooling(blend: Blend, i: Int, pressure: 
 
   if line.is_finite() and blend.temperature_at(:bubble, pressure) is :in_range(bubble) {
     curve_is_read_between_points(blend, :bubble, pressure)
-    prove bubble <= blend.point(:bubble, i).temperature
     difference_is_not_positive(bubble, line)
   }
 }
@@ -143,12 +141,9 @@ pub proof fn dew_is_never_below_bubble(blend: Blend, pressure: F32) {
 
   (low, high) = (blend.bubble, blend.dew)
   if is_shared(blend, pressure) {
-    prove every i in 0..low.size() { not is_wrong_at(:bubble, low, high, i) }
     exact.curves_keep_order(
       low.pressures, low.temperatures, high.pressures, high.temperatures, pressure,
     )
-    exact.reading_never_falls(low.pressures, low.temperatures, pressure, pressure)
-    exact.reading_never_falls(high.pressures, high.temperatures, pressure, pressure)
   }
 }
 
@@ -192,11 +187,7 @@ pub proof fn never_superheated_and_subcooled(blend: Blend, pressure: F32, line: 
   if line.is_finite()
       and blend.temperature_at(:bubble, pressure) is :in_range(bubble)
       and blend.temperature_at(:dew, pressure) is :in_range(dew) {
-    if line <= dew {
-      difference_is_not_positive(line, dew)
-    } else {
-      difference_is_not_positive(bubble, line)
-    }
+    if line > dew { difference_is_not_positive(bubble, line) }
   }
 }
 
@@ -245,7 +236,6 @@ pub proof fn mean_comes_back(blend: Blend, start: F32) {
     blend.mean_temperature_at(pressure).is_in_range()
   }
 
-  shared_range_is_wide(blend)
   mean_keeps_order(blend, lowest_shared(blend), start)
   mean_keeps_order(blend, start, highest_shared(blend))
 }
@@ -264,7 +254,7 @@ pub proof fn pressure_for_mean_is_between_points(blend: Blend, curve: Curve, i: 
   mean_keeps_order(blend, at_point, highest_shared(blend))
   if coldest_mean(blend) <= mean < warmest_mean(blend) {
     stretch = blend.stretch_for(mean)
-    prove at_point <= stretch.low or stretch.high <= at_point by { cases curve }
+    prove at_point <= stretch.low or stretch.high <= at_point
     along_stays_inside(blend, stretch, mean)
     mean_keeps_order(blend, at_point, stretch.low)
     mean_keeps_order(blend, stretch.high, at_point)

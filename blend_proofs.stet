@@ -29,9 +29,6 @@ proof fn shared_range_is_wide(blend: Blend) {
   claim is_shared(blend, lowest_shared(blend)) and is_shared(blend, highest_shared(blend))
 
   column.rises_throughout(blend.bubble.pressures)
-  column.rises_throughout(blend.dew.pressures)
-  prove first_pressure(blend.bubble) < last_pressure(blend.bubble)
-  prove first_pressure(blend.dew) < last_pressure(blend.dew)
 }
 
 // An answer has a value just if the input is from `low` to `high`, and otherwise says why not.

@@ -15,8 +15,6 @@ proof fn units_are_rounded(count: Int) {
   require -most_ticks <= count <= most_ticks
 
   claim is_rounded(in_units(count), F64(count) / scale)
-
-  units_keep_order(count, count)
 }
 
 // Each of the three numbers was rounded, so this allows for that.
@@ -35,8 +33,6 @@ pub proof fn midpoint_is_halfway(a: Int, b: Int) {
   units_keep_order(min(a, b), middle)
   units_keep_order(middle, max(a, b))
   units_are_rounded(a)
-  units_are_rounded(b)
-  units_are_rounded(middle)
   midpoint_is_near(a, b)
   rounding_keeps_halfway(
     in_units(a),
@@ -98,8 +94,5 @@ proof fn rounding_keeps_halfway(low: F64, middle: F64, high: F64, a: F64, m: F64
 
   prove a.abs() <= 1.001 * low.abs() + 1e-15
   prove b.abs() <= 1.001 * high.abs() + 1e-15
-  prove m.abs() <= 0.51 * (low.abs() + high.abs()) + 1e-13
   prove middle.abs() <= 0.52 * (low.abs() + high.abs()) + 1e-12
-  prove ((a + b) / 2.0 - (low + high) / 2.0).abs() <= 4e-8 * (low.abs() + high.abs()) + 1e-15
-  prove (middle - (a + b) / 2.0).abs() <= 4e-8 * (low.abs() + high.abs()) + 3e-14
 }

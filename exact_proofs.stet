@@ -88,9 +88,7 @@ spec fn is_whole_if_finite(bits: Int) -> Bool {
 
 // As in halves.stet, the prover tries all 65,536 halves.
 proof fn row_is_whole(high_byte: u8) {
-  claim every low_byte in 0..256 { is_whole_if_finite(256 * high_byte + low_byte) } by {
-    cases high_byte
-  }
+  claim every low_byte in 0..256 { is_whole_if_finite(256 * high_byte + low_byte) }
 }
 
 proof fn pattern_is_whole(bits: Int) {
@@ -114,7 +112,6 @@ proof fn ticks_keep_order(a: F32, b: F32) {
 
   claim -most_ticks <= in_ticks(a) <= in_ticks(b) <= most_ticks
 
-  prove F64(a) <= F64(b)
   prove F64(a) * 70_368_744_177_664.0 <= F64(b) * 70_368_744_177_664.0
 }
 
@@ -139,7 +136,6 @@ proof fn step_is_whole(entries: [F16], step: Int) {
   claim is_whole(entries[step].to_f32()) and is_whole(entries[step + 1].to_f32())
 
   half_is_whole(entries[step])
-  half_is_whole(entries[step + 1])
   ticks_keep_order(entries[step].to_f32(), entries[step + 1].to_f32())
 }
 
@@ -160,9 +156,6 @@ proof fn step_stays_inside(from: [F16], to: [F16], step: Int, x: F32) {
 
   step_never_falls(to, step)
   ticks_keep_order(from[step].to_f32(), x)
-  ticks_keep_order(x, from[step + 1].to_f32())
-  ExactLine { x0, x1, y0, y1 } = exact_line(from, to, step)
-  line_never_falls(x0, x1, y0, y1, in_ticks(x), in_ticks(x))
 }
 
 proof fn step_is_exact_at_ends(from: [F16], to: [F16], step: Int, x: F32) {
@@ -176,8 +169,6 @@ proof fn step_is_exact_at_ends(from: [F16], to: [F16], step: Int, x: F32) {
   step_stays_inside(from, to, step, x)
   if x == from[step].to_f32() { ticks_keep_order(x, from[step].to_f32()) }
   if x == from[step + 1].to_f32() { ticks_keep_order(from[step + 1].to_f32(), x) }
-  ExactLine { x0, x1, y0, y1 } = exact_line(from, to, step)
-  line_never_falls(x0, x1, y0, y1, in_ticks(x), in_ticks(x))
 }
 
 // An entry is in two steps, and they agree there.
@@ -188,12 +179,10 @@ proof fn any_step_gives_reading(from: [F16], to: [F16], step: Int, x: F32) {
   claim tick_reading(from, to, x) == on_step(from, to, step, x)
 
   rises_throughout(from)
-  prove covers(from, x)
   other = step_of(from, x) - 1
   prove step - 1 <= other <= step + 1
   step_is_exact_at_ends(from, to, step, x)
   step_is_exact_at_ends(from, to, other, x)
-  prove on_step(from, to, step, x) == on_step(from, to, other, x)
 }
 
 pub proof fn reading_is_between_points(from: [F16], to: [F16], x: F32) {
@@ -228,7 +217,6 @@ pub proof fn reading_never_falls(from: [F16], to: [F16], a: F32, b: F32) {
   prove tick_reading(from, to, a) == on_step(from, to, i, a)
   prove tick_reading(from, to, b) == on_step(from, to, j, b)
   if i == j {
-    ticks_keep_order(a, b)
     ExactLine { x0, x1, y0, y1 } = exact_line(from, to, i)
     line_never_falls(x0, x1, y0, y1, in_ticks(a), in_ticks(b))
   } else {

@@ -36,13 +36,6 @@ proof fn ratio_shifts(numerator: Int, denominator: Int) {
   }
 }
 
-proof fn shifting_doubles_gap(p: F64, q: F64, digit: F64, next_p: F64, next_q: F64, slack: Int) {
-  require 0.0 <= digit <= 1.0, is_shifted(p, digit, next_p), is_shifted(q, digit, next_q)
-  require 2 <= slack <= 2_000_000_000_000, next_p - next_q <= F64(2 * slack - 1) * 1e-12
-
-  claim p - q <= F64(slack) * 1e-12
-}
-
 // The prover doesn't relate a product of Ints to one of floats, so this compares two ratios a
 // binary digit at a time. The slack doubles with each digit, until any two ratios are within it.
 proof fn ratios_keep_order(a: Int, b: Int, c: Int, d: Int, slack: Int) {
@@ -52,17 +45,12 @@ proof fn ratios_keep_order(a: Int, b: Int, c: Int, d: Int, slack: Int) {
 
   claim ratio(a, b) - ratio(c, d) <= F64(slack) * 1e-12
 
-  ratio_shifts(a, b)
-  ratio_shifts(c, d)
   if slack > 2_000_000_000_000 { return }
   if 2 * c <= d {
-    prove 2 * a <= b
     ratios_keep_order(2 * a, b, 2 * c, d, 2 * slack - 1)
-    shifting_doubles_gap(ratio(a, b), ratio(c, d), 0.0, ratio(2 * a, b), ratio(2 * c, d), slack)
   } else if 2 * a > b {
     (next_a, next_c) = (2 * a - b, 2 * c - d)
     ratios_keep_order(next_a, b, next_c, d, 2 * slack - 1)
-    shifting_doubles_gap(ratio(a, b), ratio(c, d), 1.0, ratio(next_a, b), ratio(next_c, d), slack)
   }
 }
 
@@ -85,8 +73,6 @@ proof fn line_keeps_ratio(x0: Int, x1: Int, y0: Int, y1: Int, x: Int) {
   claim (ratio(line(x0, x1, y0, y1, x) - y0, y1 - y0) - ratio(x - x0, x1 - x0)).abs() <= 3.61e-7
 
   (run, width, rise, height) = (x - x0, x1 - x0, line(x0, x1, y0, y1, x) - y0, y1 - y0)
-  line_never_falls(x0, x1, y0, y1, x, x)
-  prove rise * width <= run * height < (rise + 1) * width
   ratio_shifts(run, width)
   ratio_shifts(rise, height)
   ratios_keep_order(rise, height, run, width, 2)
@@ -94,7 +80,6 @@ proof fn line_keeps_ratio(x0: Int, x1: Int, y0: Int, y1: Int, x: Int) {
     ratio_shifts(rise + 1, height)
     one_tick_is_small(rise, height)
     ratios_keep_order(run, width, rise + 1, height, 2)
-    squeezed_is_near(ratio(rise, height), ratio(run, width), ratio(rise + 1, height))
   } else {
     ratios_keep_order(run, width, rise, height, 2)
     squeezed_is_near(ratio(rise, height), ratio(run, width), ratio(rise, height))
@@ -131,9 +116,6 @@ proof fn distance_is_near(low: F32, high: F32, x: F32) {
 
   claim (F64(x - low) - (F64(x) - F64(low))).abs() <= 6e-8 * (F64(high) - F64(low))
   claim 0.0 <= F64(x) - F64(low) <= F64(high) - F64(low)
-
-  prove 0.0 <= F64(x) - F64(low) <= F64(high) - F64(low)
-  prove F64(high) - F64(low) >= 3.99e-8
 }
 
 proof fn quotient_is_near(a: F32, b: F32, run: F64, width: F64) {
@@ -206,7 +188,6 @@ proof fn fraction_is_ratio(low: F32, high: F32, x: F32, first: Int, last: Int, c
   (run, width) = (F64(x) - F64(low), F64(high) - F64(low))
   (numerator, denominator) = (F64(count - first), F64(last - first))
   step_is_wide_at(low, high, low)
-  step_is_wide_at(low, high, x)
   step_is_wide_at(low, high, high)
   distance_is_near(low, high, x)
   distance_is_near(low, high, high)
@@ -216,7 +197,6 @@ proof fn fraction_is_ratio(low: F32, high: F32, x: F32, first: Int, last: Int, c
   column.fraction_is_inside(low, high, x)
   quotient_is_inside(run, width)
   floats_keep_order(count - first, last - first)
-  quotient_is_inside(numerator, denominator)
   if is_truncated(x, count) {
     scaled_quotient_is_near(run, width, numerator, denominator, 3.8e-7)
     misses_add_up(
@@ -285,11 +265,9 @@ pub proof fn reading_keeps_fraction(from: [F16], to: [F16], step: Int, x: F32) {
   count = on_step(from, to, step, x)
   any_step_gives_reading(from, to, step, x)
   reading_is_between_points(from, to, x)
-  prove y0 <= y <= y1
   step_is_whole(from, step)
   step_is_whole(to, step)
   step_stays_inside(from, to, step, x)
-  halves_make_wide_steps(from[step], from[step + 1])
   halves_make_wide_steps(to[step], to[step + 1])
   ticks_are_truncated(x)
   units_are_rounded(count)
@@ -321,7 +299,6 @@ pub proof fn reading_back_is_near(from: [F16], to: [F16], step: Int, start: F32)
   reading_keeps_fraction(from, to, step, start)
   reading_keeps_fraction(to, from, step, y)
   halves_make_wide_steps(from[step], from[step + 1])
-  halves_make_wide_steps(to[step], to[step + 1])
   column.fraction_is_inside(to[step].to_f32(), to[step + 1].to_f32(), y)
   column.near_fractions_are_near(
     from[step].to_f32(),

@@ -49,9 +49,6 @@ pub fn Blend.pressure_at_mean(self, mean: F32) -> Answer {
   claim never panics
   claim terminates
 
-  proof shared_range_is_wide(self)
-  proof mean_keeps_order(self, lowest_shared(self), highest_shared(self))
-
   shared = shared_range(@bubble, @dew)
   (coldest, warmest) = (@mean_at(shared.low), @mean_at(shared.high))
   if mean.is_nan() { return :not_a_number }
@@ -61,7 +58,6 @@ pub fn Blend.pressure_at_mean(self, mean: F32) -> Answer {
 
   PressureRange { low, high } = @stretch_for(mean)
   proof mean_is_in_reach(self, low)
-  proof mean_is_in_reach(self, high)
   :in_range(interpolate(@mean_at(low), @mean_at(high), low, high, mean))
 }
 
@@ -72,14 +68,11 @@ fn Blend.stretch_for(self, mean: F32) -> PressureRange {
 
   claim is_stretch_for(self, mean, result)
 
-  proof shared_range_is_wide(self)
   stretch = overlap(@step_for(@bubble, mean), @step_for(@dew, mean))
   prove is_shared(self, stretch.low) and is_shared(self, stretch.high)
   proof mean_keeps_order(self, stretch.low, lowest_shared(self))
   proof mean_keeps_order(self, highest_shared(self), stretch.high)
   proof mean_is_in_reach(self, stretch.high)
-  prove mean_of(self, stretch.low) <= mean
-  prove mean < mean_of(self, stretch.high)
   proof mean_keeps_order(self, stretch.high, stretch.low)
   stretch
 }

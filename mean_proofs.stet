@@ -119,7 +119,6 @@ proof fn stretches_keep_order(
   claim along(blend, first, a) <= along(blend, second, b)
 
   along_stays_inside(blend, first, a)
-  along_stays_inside(blend, second, b)
   mean_keeps_order(blend, second.high, first.low)
 
   // Two stretches that overlap are the same one.

@@ -34,9 +34,6 @@ proof fn lines_agree_where_they_meet(x0: Int, x1: Int, x2: Int, y0: Int, y1: Int
   require x0 < x1 < x2
 
   claim side_of_line(x0, x1, y0, y1, x1, y) == side_of_line(x1, x2, y1, y2, x1, y)
-
-  prove y * (x1 - x0) - level(x0, x1, y0, y1, x1) == (y - y1) * (x1 - x0)
-  prove y * (x2 - x1) - level(x1, x2, y1, y2, x1) == (y - y1) * (x2 - x1)
 }
 
 proof fn any_step_gives_side(from: [F16], to: [F16], step: Int, x: F32, y: F32) {
@@ -108,8 +105,6 @@ proof fn rounding_down_keeps_gap(a: ExactLine, b: ExactLine, x: Int) {
 
   claim line(a.x0, a.x1, a.y0, a.y1, x) <= line(b.x0, b.x1, b.y0, b.y1, x)
 
-  line_rounds_down(a.x0, a.x1, a.y0, a.y1, x)
-  line_rounds_down(b.x0, b.x1, b.y0, b.y1, x)
   quotients_keep_order(
     line(a.x0, a.x1, a.y0, a.y1, x),
     level(a.x0, a.x1, a.y0, a.y1, x),
@@ -120,22 +115,10 @@ proof fn rounding_down_keeps_gap(a: ExactLine, b: ExactLine, x: Int) {
   )
 }
 
-proof fn line_rounds_down(x0: Int, x1: Int, y0: Int, y1: Int, x: Int) {
-  require x0 <= x, x0 < x1, y0 < y1
-
-  claim line(x0, x1, y0, y1, x) * (x1 - x0)
-    <= level(x0, x1, y0, y1, x)
-    < (line(x0, x1, y0, y1, x) + 1) * (x1 - x0)
-}
-
 proof fn quotients_keep_order(p: Int, m: Int, v: Int, q: Int, n: Int, w: Int) {
   require v > 0, w > 0, p * v <= m, n < (q + 1) * w, m * w <= n * v
 
   claim p <= q
-
-  mul_monotonic(p * v, m, w)
-  mul_monotonic(n + 1, (q + 1) * w, v)
-  if p > q { mul_monotonic(q + 1, p, v * w) }
 }
 
 // Where two lines overlap, each end of the overlap is an end of one of them.
@@ -148,6 +131,8 @@ proof fn lines_keep_order(a: ExactLine, b: ExactLine, x: Int) {
 
   gap_at_ends(a, b)
   gap_at_ends(b, a)
+
+  // The lines are in order at both ends of the overlap, so they're in order between.
   prove if b.x0 <= a.x0 { gap(a, b, a.x0) >= 0 } else { gap(a, b, b.x0) >= 0 }
   prove if a.x1 <= b.x1 { gap(a, b, a.x1) >= 0 } else { gap(a, b, b.x1) >= 0 }
   gap_is_straight(a, b, max(a.x0, b.x0), x, min(a.x1, b.x1))
@@ -176,7 +161,6 @@ proof fn point_avoids_step(
 
   if tick_at(from, step) <= tick_at(xs, i) <= tick_at(from, step + 1) {
     half_is_whole(xs[i])
-    step_is_whole(from, step)
     units_keep_order(tick_at(from, step), tick_at(xs, i))
     units_keep_order(tick_at(xs, i), tick_at(from, step + 1))
     any_step_gives_side(from, to, step, xs[i].to_f32(), ys[i].to_f32())
@@ -210,6 +194,4 @@ pub proof fn curves_keep_order(
   point_avoids_step(high_xs, high_ys, j + 1, :below, low_xs, low_ys, i)
   lines_keep_order(exact_line(low_xs, low_ys, i), exact_line(high_xs, high_ys, j), in_ticks(x))
   units_keep_order(on_step(low_xs, low_ys, i, x), on_step(high_xs, high_ys, j, x))
-  any_step_gives_reading(low_xs, low_ys, i, x)
-  any_step_gives_reading(high_xs, high_ys, j, x)
 }
