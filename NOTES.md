@@ -22,3 +22,4 @@ None.
 - -0 and 0 are the same number, so two neighbors that round to them are refused. A point that rounds to -0 is kept so, and a lookup may then give -0.
 - A point that doesn't fit in half precision is named for that alone. It isn't compared with its neighbors, nor they with each other.
 - A line temperature that isn't finite gives `:not_a_number`, even if the pressure is out of range too.
+- Where a blend's mean is too flat for an F32 to tell several points apart, `pressure_at_mean` gives the highest of their pressures.

@@ -110,7 +110,7 @@ A `curve` is `:bubble` or `:dew`. The *shared range* is the pressures that both 
 
 **A round trip through the mean** stays in range. From a pressure, it ends within 1/1,000 of the widest step of pressure that either curve has at the trip's start or end. From a mean, it ends within 1/1,000 of the tallest step of temperature that either curve has at the pressure that was found. A realistic chart does far better: on the one above, both come back within 0.0001.
 
-A blend works out each line in whole numbers and rounds at the end, so that curves which touch never change places. So its answer can differ in the last digits from that of a table with the same points. It's also slower: with 24 points in each list, a lookup took 45 ns on the machine above, and `pressure_at_mean` took 1 µs. With 63,487 they took 130 ns and 9 µs.
+A blend works out each line in whole numbers and rounds at the end, so that curves which touch never change places. So its answer can differ in the last digits from that of a table with the same points. It's also slower: with 24 points in each list, a lookup took 45 ns on the machine above, and `pressure_at_mean` took 0.8 µs. With 63,487 they took 130 ns and 6 µs.
 
 ## Choosing the points
 - **Use the gauge's own units.** Nothing is converted, so subtract the air's pressure from absolute data first. A vacuum is negative.
@@ -152,6 +152,7 @@ These hold for every blend and every F32 input.
 - Swapped lists are caught because their curves cross. Two lists whose curves are the same line wherever they overlap are accepted either way round.
 - Nothing checks that your points are a real refrigerant's, or that a line temperature is believable. A broken probe that reads -1,000 °C still gives `:in_range`.
 - That a call never allocates or frees is checked by the compiler in this package's own native build. To have it checked in your program, put `claim never allocates` and `claim never frees` on your loop. A JavaScript build doesn't check them.
+- A blend's arithmetic keeps run-time guards, which are proved never to fail. Your loop can `claim never panics`, as the one in test/firmware.sh does. But Stet rejects a blend's calls under `must not panic`, which a table's calls pass.
 - The index given to `point()` is checked at run time, unless the compiler proves it in your code.
 
 ## What's only tested

@@ -1,4 +1,4 @@
-// Follows the straight lines of a pair of columns in whole numbers, with no rounding along the way.
+// Follows the straight lines of a pair of columns in whole numbers, and rounds only the answer.
 //
 // A table's lookup rounds at each operation, so two curves that touch could give answers in the
 // wrong order. Here an answer is rounded from the exact line, and rounding keeps any order.
