@@ -1,7 +1,7 @@
 # Notes
 
 ## Open questions
-None.
+- **Should a shift be refused when rounding spoils the shifted chart?** The ticket names two refusals: an offset that isn't finite, and a pressure that doesn't fit. But rounding the sums can also merge two neighbors, as 1023 and 1023.5 do when shifted by 2.6. It can make a blend's curves cross where they touched or nearly did, or shrink their shared range to one pressure. Such a chart would break rule 1, 9 or 10, so for now the shift is refused, and a tool has no corrected chart for that site. The alternatives are to drop or nudge points, which the ticket rules out, or to keep the offset beside the points, unrounded.
 
 ## Rules that must always hold
 1. Every table rises strictly in both pressure and temperature after rounding, so a lookup has one answer.
@@ -17,9 +17,15 @@ None.
 11. Glide, mean temperature and state have a value only in the range of pressure that both curves share. There the state is vapor exactly when superheat is positive, liquid exactly when subcooling is positive, and otherwise saturated.
 12. A higher mean temperature never gives a lower pressure, nor the reverse, and a round trip from either side stays in range.
 13. A table or a blend takes four bytes a point, plus a fixed amount.
+14. A shifted chart has as many points as the original, with exactly the same temperatures. Each pressure is the held one plus the offset, summed as an F32 and then rounded to half precision. A blend's curves move by the same offset.
+15. A shifted chart is an ordinary table or blend, and keeps all the rules above. So a shift is refused if its offset isn't finite, or else if the shifted points would be refused as a new table or blend, and for nothing else. That refusal names what rule 2 or 9 would.
+16. The original gives the same answers after a shift, whether it succeeds or is refused.
 
 ## Other rules
 - -0 and 0 are the same number, so two neighbors that round to them are refused. A point that rounds to -0 is kept so, and a lookup may then give -0.
 - A point that doesn't fit in half precision is named for that alone. It isn't compared with its neighbors, nor they with each other.
 - A line temperature that isn't finite gives `:not_a_number`, even if the pressure is out of range too.
 - Where a blend's mean is too flat for an F32 to tell several points apart, `pressure_at_mean` gives the highest of their pressures.
+- A shifted pressure fits if it rounds to a finite half, as a supplied one does. So a sum of 65,519 is held as 65,504, and 65,520 is refused.
+- Neighbors whose sums are the same F32 are named as not rising, and those whose sums only round to the same half as merged.
+- A shift by 0 turns a held pressure of -0 into 0. A temperature of -0 stays so.
