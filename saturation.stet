@@ -5,7 +5,7 @@
 
 pub module
 
-part blend, blend_laws, blend_proofs, laws, mean, mean_proofs
+part blend, blend_laws, blend_proofs, laws, mean, mean_proofs, shift
 
 import half { F16 }
 import ./answer
@@ -14,6 +14,7 @@ import ./column { fraction_of, interpolate, is_column, is_on_line, is_read_from,
 import ./exact { covers, exact_side, is_answer_for }
 import ./halves { is_near }
 import ./refusal { find_flaws, is_in_order, is_true_of, names_every_fault, survives_rounding }
+import ./shift_refusal
 
 pub type Answer = answer.Answer
 pub type State = answer.State
@@ -26,6 +27,7 @@ pub type Curve = blend_refusal.Curve
 pub type BlendRefusal = blend_refusal.BlendRefusal
 pub type PressureRange = blend_refusal.PressureRange
 pub type Crossing = blend_refusal.Crossing
+pub type ShiftRefusal = shift_refusal.ShiftRefusal
 
 pub data Point { pressure: F32, temperature: F32 }
 

@@ -1,9 +1,5 @@
 import saturation { Answer, Blend, Curve, State }
-import ./helpers { blend_a, blend_of, every_half, value_of }
-
-fn is_about(answer: Answer, expected: F32) -> Bool {
-  answer is :in_range(value) and (value - expected).abs() <= 0.001
-}
+import ./helpers { blend_a, blend_of, every_half, is_about, value_of }
 
 const r134a: List<(F32, F32)> = [(142.0, -5.0), (191.5, 0.0), (248.4, 5.0)]
 

@@ -6,6 +6,10 @@ pub fn points_of(pairs: [(F32, F32)]) -> List<Point> {
   pairs.map(((pressure, temperature)) => Point { pressure, temperature })
 }
 
+pub fn held_points(chart: Table) -> List<Point> {
+  List.filled_by(chart.size(), i => chart.point(i))
+}
+
 // The bit pattern of 65,504, which is also how many positive half-precision numbers there are.
 pub const top_rank = 0x7bff
 
@@ -28,6 +32,10 @@ pub fn small_table() -> Table {
 }
 
 pub fn value_of(answer: Answer) -> F32 { answer.value() else panic("expected a value: {answer}") }
+
+pub fn is_about(answer: Answer, expected: F32) -> Bool {
+  answer is :in_range(value) and (value - expected).abs() <= 0.001
+}
 
 pub fn blend_of(bubble: [(F32, F32)], dew: [(F32, F32)]) -> Blend {
   Blend(points_of(bubble), points_of(dew))
