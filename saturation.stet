@@ -28,6 +28,7 @@ pub type BlendRefusal = blend_refusal.BlendRefusal
 pub type PressureRange = blend_refusal.PressureRange
 pub type Crossing = blend_refusal.Crossing
 pub type ShiftRefusal = shift_refusal.ShiftRefusal
+pub type BlendShiftRefusal = shift_refusal.BlendShiftRefusal
 
 pub data Point { pressure: F32, temperature: F32 }
 

@@ -1,5 +1,6 @@
 // Says why a chart can't be shifted.
 
+import ./blend_refusal { BlendRefusal }
 import ./refusal { Refusal }
 
 pub type ShiftRefusal =
@@ -7,10 +8,24 @@ pub type ShiftRefusal =
   // What `Table` says of the shifted points. Its pressures are the sums, before they're rounded.
   | bad_points(Refusal)
 
+pub type BlendShiftRefusal =
+  | offset_not_finite
+  // What `Blend` says of both curves' shifted points.
+  | bad_points(BlendRefusal)
+
 ShiftRefusal is Shown {
   fn text(self) -> Text {
     match self {
       :offset_not_finite => "the offset isn't finite"
+      :bad_points(refusal) => "after the shift, {refusal}"
+    }
+  }
+}
+
+BlendShiftRefusal is Shown {
+  fn text(self) -> Text {
+    match self {
+      :offset_not_finite => "{ShiftRefusal.offset_not_finite}"
       :bad_points(refusal) => "after the shift, {refusal}"
     }
   }

@@ -1,5 +1,5 @@
 import half { F16 }
-import saturation { Answer, Blend, Point, Table }
+import saturation { Answer, Blend, Curve, Point, Table }
 
 // Each pair is a pressure and a temperature.
 pub fn points_of(pairs: [(F32, F32)]) -> List<Point> {
@@ -39,6 +39,10 @@ pub fn is_about(answer: Answer, expected: F32) -> Bool {
 
 pub fn blend_of(bubble: [(F32, F32)], dew: [(F32, F32)]) -> Blend {
   Blend(points_of(bubble), points_of(dew))
+}
+
+pub fn curve_points(blend: Blend, curve: Curve) -> List<Point> {
+  List.filled_by(blend.size(curve), i => blend.point(curve, i))
 }
 
 // A made-up chart in psig and °F, whose shared range is 50 to 196.
