@@ -23,15 +23,20 @@ fn time_table(size: Size) {
     (points[step].pressure + points[step + 1].pressure) / 2.0
   }))
 
+  // These points are neighboring halves, which most other offsets would merge.
+  no_offset = timing.inputs([F32(0)])
+
   chart = Table(points)
   blend = Blend(points, points)
   report = timing.run((edit bench) => {
     bench.time("build", timing.inputs([points]), each_list => Table(each_list).size())
+    bench.time("shifted", no_offset, offset => chart.shifted(offset).size())
     bench.time("temperature_at", readings, x => chart.temperature_at(x))
     bench.time("pressure_at", readings, x => chart.pressure_at(x))
     bench.time("superheat", readings, x => chart.superheat(x, 20.0))
     bench.time("subcooling", readings, x => chart.subcooling(x, 20.0))
     bench.time("blend build", timing.inputs([points]), list => Blend(list, list).size(:dew))
+    bench.time("blend shifted", no_offset, offset => blend.shifted(offset).size(:dew))
     bench.time("blend temperature_at", readings, x => blend.temperature_at(:dew, x))
     bench.time("blend pressure_at", readings, x => blend.pressure_at(:bubble, x))
     bench.time("blend superheat", readings, x => blend.superheat(x, 20.0))

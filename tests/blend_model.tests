@@ -41,7 +41,7 @@ fn model_range(points: [Point]) -> PressureRange {
   PressureRange { low: held(points[0].pressure), high: held(points[points.size - 1].pressure) }
 }
 
-fn model_refusal(bubble: [Point], dew: [Point]) -> BlendRefusal? {
+pub fn model_refusal(bubble: [Point], dew: [Point]) -> BlendRefusal? {
   if table_refusal(bubble) is not none or table_refusal(dew) is not none {
     return :bad_lists(table_refusal(bubble), table_refusal(dew))
   }
@@ -107,7 +107,7 @@ fn any_lists(edit rng: random.Rng) -> (List<Point>, List<Point>) {
   }
 }
 
-fn sound_lists(edit rng: random.Rng) -> (List<Point>, List<Point>) {
+pub fn sound_lists(edit rng: random.Rng) -> (List<Point>, List<Point>) {
   loop {
     (bubble, dew) = any_lists(edit rng)
     if model_refusal(bubble, dew) is none { return (bubble, dew) }

@@ -41,3 +41,16 @@ test "a blend takes four bytes a point" {
   // This is what its two tables ask for, so it has no other list, and no spare room.
   expect sim.bytes_allocated(() => { _ = Blend(bubble, dew) }) == (4 + 8) * size
 }
+
+test "a shifted table or blend takes four bytes a point" {
+  size = each(sizes)
+  points = every_half()
+  (chart, blend) = (Table(points[..size]), Blend(points[..size], points[..size]))
+
+  expect bytes.memory_size(chart.shifted(0.0)) is some(one) and one <= 4 * size + 256
+  expect bytes.memory_size(blend.shifted(0.0)) is some(both) and both <= 4 * 2 * size + 512
+
+  // This is what building asks for, and eight more a point for the shifted points.
+  expect sim.bytes_allocated(() => { _ = chart.shifted(0.0) }) == (4 + 8 + 8) * size
+  expect sim.bytes_allocated(() => { _ = blend.shifted(0.0) }) == (4 + 8 + 8) * 2 * size
+}

@@ -13,7 +13,7 @@ pub fn model_round(value: F32) -> F64? {
   (F64(value) / unit).round_half_even() * unit
 }
 
-fn model_flaws(quantity: Quantity, values: [F32]) -> List<Flaw> {
+pub fn model_flaws(quantity: Quantity, values: [F32]) -> List<Flaw> {
   var flaws = List<Flaw>()
   for index, value in values {
     entry = Entry { index, value }
@@ -91,7 +91,7 @@ pub fn paired(pressures: [F32], temperatures: [F32]) -> List<Point> {
   })
 }
 
-type PointCount = Int where 2 <= it <= 40
+pub type PointCount = Int where 2 <= it <= 40
 
 test "data is refused with exactly the model's flaws, or rounded as the model rounds it" (
   seed: Int,
