@@ -1,5 +1,5 @@
 // Proves how far rounding to half precision moves a number, and how far apart halves are, which
-// limits the error of a lookup. None of this is compiled.
+// limits the error of a lookup. Only proofs use any of this.
 
 import half { F16 }
 
@@ -111,4 +111,44 @@ proof fn ranks_rise(low: Int, high: Int) {
     ranks_rise(low, high - 1)
     next_is_apart(high - 1)
   }
+}
+
+// This also tries every half, so it's for the laws alone.
+pub proof fn rounding_keeps_a_half(number: F16) {
+  require -65_504.0 <= number.to_f32() <= 65_504.0
+
+  claim identical(F16.from_f32(number.to_f32()), number)
+
+  pattern_is_kept(Int(number.bits()))
+}
+
+proof fn pattern_is_kept(bits: Int) {
+  require 0 <= bits <= 0xffff
+
+  claim is_kept(u16(bits))
+
+  row_is_kept(u8(bits / 256))
+  prove is_kept(u16(256 * (bits / 256) + bits % 256))
+}
+
+proof fn row_is_kept(high_byte: u8) {
+  claim is_row_kept(high_byte) by { cases high_byte }
+}
+
+// This is ordinary code, because the prover gets stuck on the same `every` without the loop.
+fn is_row_kept(high_byte: u8) -> Bool {
+  claim if result {
+    every low_byte in 0..256 { is_kept(u16(256 * high_byte + low_byte)) }
+  }
+
+  for low_byte in 0..256 {
+    if not is_kept(u16(256 * Int(high_byte) + low_byte)) { return false }
+  }
+
+  true
+}
+
+// A pattern is an infinity or a NaN, or else it rounds to itself.
+fn is_kept(bits: u16) -> Bool {
+  (bits % 0x8000) >= 0x7c00 or F16.from_f32(F16.from_bits(bits).to_f32()).bits() == bits
 }

@@ -5,7 +5,7 @@
 
 pub module
 
-part blend, blend_laws, blend_proofs, laws, mean, mean_proofs, shift
+part blend, blend_laws, blend_proofs, laws, mean, mean_proofs, shift, shift_laws
 
 import half { F16 }
 import ./answer

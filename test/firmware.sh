@@ -38,7 +38,9 @@ fn count_readings(chart: Table, blend: Blend, pressure: F32, line: F32) -> Int {
 
 fn main() {
   points = [Point { pressure: 1.0, temperature: 1.0 }, Point { pressure: 2.0, temperature: 2.0 }]
-  Console.print("{count_readings(Table(points), Blend(points, points), 1.5, 1.5)}")
+  (chart, blend) = (Table(points), Blend(points, points))
+  Console.print("{count_readings(chart, blend, 1.5, 1.5)}")
+  Console.print("{count_readings(chart.shifted(2.6), blend.shifted(2.6), 4.0, 1.5)}")
 }
 END
 
