@@ -1,5 +1,5 @@
 # saturation
-Pressure–temperature tables for a refrigerant, in half precision, with superheat and subcooling. You supply the refrigerant's data points. A table takes four bytes a point, and answers in both directions by following a straight line between neighboring points. For a refrigerant with glide, such as R-407C, use a [blend](#blends).
+Pressure–temperature tables for a refrigerant, in half precision, with superheat and subcooling. You supply the refrigerant's data points. A table takes four bytes a point, and answers in both directions by following a straight line between neighboring points. For a refrigerant with glide, such as R-407C, use a [blend](#blends). Either can be [corrected for altitude](#correcting-for-altitude).
 
 Add it to a program with `stet add PATH_TO_THIS_FOLDER hvac/saturation`.
 
@@ -31,6 +31,7 @@ fn main() {
 | `superheat(pressure, line_temperature)` | The line temperature less the saturation temperature, which may be negative |
 | `subcooling(pressure, line_temperature)` | The saturation temperature less the line temperature, which may be negative |
 | `size()`, `point(index)` | The points after rounding. An index that isn't in the table panics |
+| `shifted(offset)` | A new table, with the offset added to each pressure |
 
 Numbers are F32. The four lookups return an `Answer`, whose case is the range flag, and which has a value only if it's `:in_range`. Match it as above, or call `is_in_range()` or `value()`. For superheat and subcooling, the flag is about the pressure, and the line may be at any finite temperature.
 
@@ -100,6 +101,7 @@ A `curve` is `:bubble` or `:dew`. The *shared range* is the pressures that both 
 | `pressure_at_mean(mean)` | The pressure that gives that mean temperature | Between the means at the shared range's ends |
 | `state(pressure, line_temperature)` | `:vapor` if superheat is positive, `:liquid` if subcooling is, and otherwise `:saturated` | Shared |
 | `size(curve)`, `point(curve, index)` | That curve's points after rounding. An index that isn't in it panics | |
+| `shifted(offset)` | A new blend, with the offset added to each pressure of both curves | |
 
 `state` returns a `StateAnswer`, which is an `Answer` with a state in place of the number. A line temperature that isn't finite gives `:not_a_number`, as it does for a table.
 
@@ -112,8 +114,48 @@ A `curve` is `:bubble` or `:dew`. The *shared range* is the pressures that both 
 
 A blend works out each line in whole numbers and rounds at the end, so that curves which touch never change places. So its answer can differ in the last digits from that of a table with the same points. It's also slower: with 24 points in each list, a lookup took 45 ns on the machine above, and `pressure_at_mean` took 0.8 µs. With 63,487 they took 130 ns and 6 µs.
 
+## Correcting for altitude
+Charts are printed for sea level. Higher up the air presses less, so a gauge reads higher at the same saturation temperature. `shifted(offset)` gives a new table or blend for the site, and leaves the original as it was.
+
+**Above sea level the offset is positive.** It's the air's pressure at sea level less that at the site, in the chart's own unit, and your tool works it out. A mile up, it's about 2.6 psi. A negative offset is for a site below sea level, or turns absolute pressures into gauge pressures.
+
+```stet
+import hvac/saturation { Point, Table }
+
+fn main() {
+  // A chart for sea level, in psig and °F.
+  sea_level = Table([
+    Point { pressure: 6.5, temperature: 0.0 },
+    Point { pressure: 18.4, temperature: 20.0 },
+    Point { pressure: 35.0, temperature: 40.0 },
+    Point { pressure: 57.4, temperature: 60.0 },
+  ])
+
+  // The job is a mile up. A shift can be refused, and the sea-level chart would then be wrong here.
+  site = sea_level.shifted(2.6) catch refusal {
+    Console.print("can't correct for altitude: {refusal}")
+    return
+  }
+
+  // The gauge reads 35 psig, and the suction line is at 50 °F. At sea level that would be 10 °F.
+  match site.superheat(35.0, 50.0) {
+    :in_range(degrees) => Console.print("superheat {degrees.to_fixed(1)} °F")  // superheat 13.1 °F
+    :below_range | :above_range => Console.print("the pressure is outside the table")
+    :not_a_number => Console.print("check the sensors")
+  }
+}
+```
+
+Each new pressure is the held one plus the offset, summed as an F32 and then rounded to half precision. The temperatures stay the same. The result is an ordinary table or blend, whose ranges have moved with its points. It can be shifted again, but each shift rounds again, so start from the built-in chart at each new site. A shift allocates, so keep it out of a meter's loop.
+
+A table fails with a `ShiftRefusal`, and a blend with a `BlendShiftRefusal`. Both have two cases, and print in plain words.
+1. `:offset_not_finite`, for an infinity or a NaN.
+2. `:bad_points(refusal)`, with what `Table` or `Blend` says of the shifted points. So it names each pressure that no longer fits in half precision, by its index and for a blend by its curve. A point's pressure is given as the sum, before rounding.
+
+**Even a small offset can be refused,** since rounding moves each sum a little differently. Very close neighbors can merge, as 1023 and 1023.5 do when shifted by 2.6. A blend's curves can cross where they touched or nearly did, and a very narrow shared range can shrink to one pressure. Giving both lists the same pressures avoids those last two.
+
 ## Choosing the points
-- **Use the gauge's own units.** Nothing is converted, so subtract the air's pressure from absolute data first. A vacuum is negative.
+- **Use the gauge's own units.** Nothing is converted, so subtract the air's pressure from absolute data first, or shift the built chart, which rounds it twice. A vacuum is negative.
 - **Prefer kPa, bar or psi, and °C or °F.** Half precision keeps about three digits, and stops at 65,504, so pascals don't fit. Near room temperature it rounds kelvins by up to 0.125, and °C by less than 0.01.
 - **The range is that of the rounded points,** so an end point's own value can fall just outside it. In the example above, 248.4 is held as 248.375, so a reading of 248.4 is `:above_range`. Supply a point beyond each end of the range that you need. `point(0)` and `point(size() - 1)` are the exact ends.
 - **Between points, superheat reads high and subcooling reads low,** because a real curve bends away from the straight line. For the demo's R-134a, a point every 10 °C is off by up to 0.6 °C. Halving the spacing cuts that to about a quarter.
@@ -146,8 +188,13 @@ These hold for every blend and every F32 input.
 - A higher pressure never gives a lower mean, nor a higher mean a lower pressure, and a round trip from either side stays in range. How near it ends is only tested.
 - Every call that reads a blend or a `StateAnswer` always finishes, and never allocates, frees or panics, as long as `point()` is given an index that's in the curve.
 
+These hold for every shift of a table or a blend, by any F32.
+- The result has as many points as the original, with exactly the same temperatures. Each pressure is the F32 sum as std's `half` rounds it, within the limit above, and a blend's curves get the same offset. All the rules above hold for the result.
+- An offset is refused as not finite exactly when it isn't finite. Any other offset gets just what `Table` or `Blend` makes of the shifted points, whether that's a chart or a refusal.
+- A shift always finishes, and never panics. It only reads the original, which the compiler checks.
+
 ## Where the proofs stop
-- They assume std's claims, including those about `half`, and that memory doesn't run out while a table or a blend is built.
+- They assume std's claims, including those about `half`, and that memory doesn't run out while a table or a blend is built or shifted.
 - The limits on error are measured from the rounded points and the straight lines between them, and in F32 arithmetic. So a line that's really saturated can show a little superheat or subcooling, even at a point that you supplied: the demo's last one shows 0.01 °C of superheat.
 - Swapped lists are caught because their curves cross. Two lists whose curves are the same line wherever they overlap are accepted either way round.
 - Nothing checks that your points are a real refrigerant's, or that a line temperature is believable. A broken probe that reads -1,000 °C still gives `:in_range`.
@@ -159,8 +206,8 @@ These hold for every blend and every F32 input.
 - That rounding picks the nearest half, which is tried on both sides of every halfway point.
 - How a refusal is worded, and that its message has every flaw or crossing.
 - That `point()` panics on an index that isn't in the table or the curve.
-- That a table takes four bytes a point, plus at most 256 whatever its size. Building one needs eight more a point, until it returns. A blend is the same, with at most 512.
+- That a table takes four bytes a point, plus at most 256 whatever its size. Building one needs eight more a point, until it returns. A blend is the same, with at most 512. A shifted one is the same size, and shifting needs sixteen more a point, until it returns.
 - How near a round trip through a blend's mean ends.
 - That a value from a table or a blend's curve is within a millionth of the exact straight line, measured against the larger of its step's ends. On a wide step that's much closer than what's proved, and so is a round trip. On the demo's R-134a, one comes back within 0.001 kPa or 0.0001 °C.
 - How close a coarse table comes to the demo's figures for R-134a, which way it errs, and how that improves with closer points.
-- The two examples and the table's refusal above, which test/readme.sh builds and runs as a user would.
+- The three examples and the table's refusal above, which test/readme.sh builds and runs as a user would.
