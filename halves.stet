@@ -128,7 +128,6 @@ proof fn pattern_is_kept(bits: Int) {
   claim is_kept(u16(bits))
 
   row_is_kept(u8(bits / 256))
-  prove is_kept(u16(256 * (bits / 256) + bits % 256))
 }
 
 proof fn row_is_kept(high_byte: u8) {
