@@ -172,7 +172,7 @@ These hold for every table and every F32 input, with rounding taken into account
 - A higher pressure never gives a lower temperature, nor a higher temperature a lower pressure.
 - A round trip, starting from either a pressure or a temperature, stays in range and ends in the step where it began, within 1/4,000 of that step from its start.
 - For a finite line temperature, superheat and subcooling are the differences given above, and pass on the pressure's flag. They never overflow, and are never -0. Any other line temperature gives `:not_a_number`.
-- A line no warmer than one of the table's points, at that point's pressure or more, never shows positive superheat. A line no colder than one, at its pressure or less, never shows positive subcooling.
+- Take any point of the table. A line at that pressure or above, and no warmer than the point, never shows positive superheat. A line at that pressure or below, and no colder, never shows positive subcooling.
 - `is_in_range()` is true, and `value()` gives the answer's number, exactly when the answer is `:in_range`.
 - The four lookups, `is_in_range()`, `value()`, `size()` and `point()` always finish, and never allocate, free or panic, as long as `point()` is given an index that's in the table.
 
@@ -184,18 +184,21 @@ These hold for every blend and every F32 input.
 - Glide, mean and state have a value exactly when the pressure is in the shared range, and for a state the line temperature is finite. Otherwise they say rightly why not.
 - Glide is the dew temperature less the bubble temperature, and is never negative or -0. The mean lies between the two, and is halfway but for the rounding of an F32.
 - The state is vapor exactly when superheat is positive, and liquid exactly when subcooling is.
-- `pressure_at_mean` has a value exactly when the mean is between those at the shared range's ends, and otherwise says rightly why not. The value is never below a point of either curve whose mean is the wanted one or colder, nor above a point whose mean is warmer.
-- A higher pressure never gives a lower mean, nor a higher mean a lower pressure, and a round trip from either side stays in range. How near it ends is only tested.
-- Every call that reads a blend or a `StateAnswer` always finishes, and never allocates, frees or panics, as long as `point()` is given an index that's in the curve.
+- `pressure_at_mean` has a value exactly when the mean is between those at the shared range's ends, and otherwise says rightly why not. The value is in the right step of each curve.
+- A higher pressure never gives a lower mean, nor a higher mean a lower pressure, and a round trip from either side stays in range. How near it ends is only tested, and so is how closely `pressure_at_mean` hits the wanted mean.
+- A blend's lookups, `size()` and `point()`, and a `StateAnswer`'s `is_in_range()` and `value()`, always finish, and never allocate, free or panic, as long as `point()` is given an index that's in the curve. `shifted` does allocate.
 
 These hold for every shift of a table or a blend, by any F32.
-- The result has as many points as the original, with exactly the same temperatures. Each pressure is the F32 sum as std's `half` rounds it, within the limit above, and a blend's curves get the same offset. All the rules above hold for the result.
+- The result has as many points as the original, with exactly the same temperatures.
+- Each new pressure is the held one plus the offset, summed as an F32 and then rounded like a value that you supply. A blend's curves get the same offset.
+- The result is an ordinary table or blend, so it rises strictly, its curves never cross, and its lookups keep the rules above.
 - An offset is refused as not finite exactly when it isn't finite. Any other offset gets just what `Table` or `Blend` makes of the shifted points, whether that's a chart or a refusal.
 - A shift always finishes, and never panics. It only reads the original, which the compiler checks.
 
 ## Where the proofs stop
 - They assume std's claims, including those about `half`, and that memory doesn't run out while a table or a blend is built or shifted.
 - The limits on error are measured from the rounded points and the straight lines between them, and in F32 arithmetic. So a line that's really saturated can show a little superheat or subcooling, even at a point that you supplied: the demo's last one shows 0.01 °C of superheat.
+- The limit of 1/2,000 is for one rounding. Each shift rounds again, and nothing limits how far that takes a chart from the points that you supplied. Twenty-six shifts by 0.1 leave a pressure of 300 at 300, while one shift by 2.6 takes it to 302.5.
 - Swapped lists are caught because their curves cross. Two lists whose curves are the same line wherever they overlap are accepted either way round.
 - Nothing checks that your points are a real refrigerant's, or that a line temperature is believable. A broken probe that reads -1,000 °C still gives `:in_range`.
 - That a call never allocates or frees is checked by the compiler in this package's own native build. To have it checked in your program, put `claim never allocates` and `claim never frees` on your loop. A JavaScript build doesn't check them.
