@@ -154,6 +154,9 @@ A table fails with a `ShiftRefusal`, and a blend with a `BlendShiftRefusal`. Bot
 
 **Even a small offset can be refused,** since rounding moves each sum a little differently. Very close neighbors can merge, as 1023 and 1023.5 do when shifted by 2.6. A blend's curves can cross where they touched or nearly did, and a very narrow shared range can shrink to one pressure. Giving both lists the same pressures avoids those last two.
 
+## Calling it from another language
+Write a small wrapper in Stet, with an `export fn` for each call that your tool needs, and release it with `stet release --lib`. An export can return any answer and fail with any refusal, and the host gets all that it holds. Keep a `Table` or a `Blend` in a private field of a type of your own, which the host gets as a handle. test/wrapper.sh has a whole wrapper, and reads it from Python.
+
 ## Choosing the points
 - **Use the gauge's own units.** Nothing is converted, so subtract the air's pressure from absolute data first, or shift the built chart, which rounds it twice. A vacuum is negative.
 - **Prefer kPa, bar or psi, and °C or °F.** Half precision keeps about three digits, and stops at 65,504, so pascals don't fit. Near room temperature it rounds kelvins by up to 0.125, and °C by less than 0.01.
@@ -213,4 +216,5 @@ These hold for every shift of a table or a blend, by any F32.
 - How near a round trip through a blend's mean ends.
 - That a value from a table or a blend's curve is within a millionth of the exact straight line, measured against the larger of its step's ends. On a wide step that's much closer than what's proved, and so is a round trip. On the demo's R-134a, one comes back within 0.001 kPa or 0.0001 °C.
 - How close a coarse table comes to the demo's figures for R-134a, which way it errs, and how that improves with closer points.
+- That a wrapper can pass on every answer and refusal. One is built for C, JavaScript, Wasm, Python, Rust, Swift and Kotlin, and one is released and called from Python.
 - The three examples and the table's refusal above, which test/readme.sh builds and runs as a user would.

@@ -1,3 +1,7 @@
+// What a lookup returns.
+
+part of saturation
+
 // An answer's case is its flag. Only an input inside the table has a value, so a caller who forgets
 // the flag has no guess to show by mistake.
 pub type Answer = in_range(F32) | below_range | above_range | not_a_number

@@ -1,7 +1,6 @@
 // Says why two lists of points can't become a blend.
 
-import ./refusal { Refusal }
-import ./saturation { Point }
+part of saturation
 
 pub type Curve = bubble | dew
 

@@ -3,8 +3,8 @@
 part column_proofs
 
 import half { F16 }
-import ./answer { Answer }
 import ./halves { halves_make_wide_steps, is_wide_step }
+import ./saturation { Answer }
 
 const largest_half: F32 = 65_504.0
 

@@ -9,9 +9,9 @@
 part error_proofs, exact_proofs, fraction_proofs, side_proofs
 
 import half { F16 }
-import ./answer { Answer }
 import ./column { fraction_of, is_column, is_read_from, rises_throughout, step_of }
 import ./halves { halves_make_wide_steps, is_wide_step }
+import ./saturation { Answer }
 
 // A tick is 2^-46, the finest at which the distance between any two halves fits in an Int. Every
 // half is a whole number of ticks, and neighbors are at least 2^22 of them apart.

@@ -1,7 +1,6 @@
 // Finds the points that keep data from becoming a table, and words the refusal.
 
-import half { F16 }
-import ./column { fits, rounded }
+part of saturation
 
 pub type Quantity = pressure | temperature
 
@@ -20,7 +19,7 @@ pub type Flaw =
 pub type Refusal = too_few_points(Int) | flawed(List<Flaw>)
 
 // Returns all that keeps `values` from rising strictly in half precision.
-pub fn find_flaws(quantity: Quantity, values: [F32]) -> List<Flaw> {
+fn find_flaws(quantity: Quantity, values: [F32]) -> List<Flaw> {
   claim result.is_empty() == survives_rounding(values)
   claim every flaw in result { is_true_of(flaw, quantity, values) }
   claim names_every_fault(result, quantity, values)
@@ -88,7 +87,7 @@ spec fn as_half(value: F32) -> F32 { F16.from_f32(value).to_f32() }
 
 spec fn is_in_reach(value: F32) -> Bool { -65_504.0 <= as_half(value) <= 65_504.0 }
 
-pub spec fn survives_rounding(values: [F32]) -> Bool {
+spec fn survives_rounding(values: [F32]) -> Bool {
   (every value in values { is_in_reach(value) })
     and every i in 1..values.size { as_half(values[i - 1]) < as_half(values[i]) }
 }
@@ -112,7 +111,7 @@ spec fn quantity_of(flaw: Flaw) -> Quantity {
   }
 }
 
-pub spec fn names_every_fault(flaws: [Flaw], quantity: Quantity, values: [F32]) -> Bool {
+spec fn names_every_fault(flaws: [Flaw], quantity: Quantity, values: [F32]) -> Bool {
   every i in 0..values.size { is_sound_at(values, i) or is_named(flaws, quantity, i) }
 }
 
@@ -121,7 +120,7 @@ spec fn is_named(flaws: [Flaw], quantity: Quantity, i: Int) -> Bool {
 }
 
 // The order is strict, so no flaw is given twice.
-pub spec fn is_in_order(flaws: [Flaw]) -> Bool {
+spec fn is_in_order(flaws: [Flaw]) -> Bool {
   every j in 0..flaws.size {
     every i in 0..j { comes_before(flaws[i], flaws[j]) }
   }
@@ -131,7 +130,7 @@ spec fn comes_before(a: Flaw, b: Flaw) -> Bool {
   if quantity_of(a) == quantity_of(b) { blamed(a) < blamed(b) } else { quantity_of(a) is :pressure }
 }
 
-pub spec fn is_true_of(flaw: Flaw, quantity: Quantity, values: [F32]) -> Bool {
+spec fn is_true_of(flaw: Flaw, quantity: Quantity, values: [F32]) -> Bool {
   match flaw {
     :does_not_fit(named, entry) =>
       named == quantity and is_from(entry, values) and not is_in_reach(entry.value)

@@ -5,30 +5,17 @@
 
 pub module
 
-part blend, blend_laws, blend_proofs, laws, mean, mean_proofs, shift, shift_laws
+// Each type that a caller meets is declared in a part. A wrapper for Python or Rust can't export an
+// alias of a type from a private module.
+part answer, blend, blend_laws, blend_proofs, blend_refusal, laws, mean, mean_proofs
+part refusal, shift, shift_laws, shift_refusal
 
 import half { F16 }
-import ./answer
-import ./blend_refusal
-import ./column { fraction_of, interpolate, is_column, is_on_line, is_read_from, look_up }
+import ./column {
+  fits, fraction_of, interpolate, is_column, is_on_line, is_read_from, look_up, rounded,
+}
 import ./exact { covers, exact_side, is_answer_for }
 import ./halves { is_near }
-import ./refusal { find_flaws, is_in_order, is_true_of, names_every_fault, survives_rounding }
-import ./shift_refusal
-
-pub type Answer = answer.Answer
-pub type State = answer.State
-pub type StateAnswer = answer.StateAnswer
-pub type Refusal = refusal.Refusal
-pub type Flaw = refusal.Flaw
-pub type Entry = refusal.Entry
-pub type Quantity = refusal.Quantity
-pub type Curve = blend_refusal.Curve
-pub type BlendRefusal = blend_refusal.BlendRefusal
-pub type PressureRange = blend_refusal.PressureRange
-pub type Crossing = blend_refusal.Crossing
-pub type ShiftRefusal = shift_refusal.ShiftRefusal
-pub type BlendShiftRefusal = shift_refusal.BlendShiftRefusal
 
 pub data Point { pressure: F32, temperature: F32 }
 

@@ -1,7 +1,6 @@
 // Says why a chart can't be shifted.
 
-import ./blend_refusal { BlendRefusal }
-import ./refusal { Refusal }
+part of saturation
 
 pub type ShiftRefusal =
   | offset_not_finite
