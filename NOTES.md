@@ -21,6 +21,7 @@
 15. A shifted chart is an ordinary table or blend, and keeps all the rules above. So a shift is refused if its offset isn't finite, or else if the shifted points would be refused as a new table or blend, and for nothing else. That refusal names what rule 2 or 9 would.
 16. The original gives the same answers after a shift, whether it succeeds or is refused.
 17. A wrapper for any host language can pass on every answer and refusal, with all that it holds. The package's inner workings aren't offered to importers.
+18. An importer's proofs can cite every public law, with the same limits.
 
 ## Other rules
 - -0 and 0 are the same number, so two neighbors that round to them are refused. A point that rounds to -0 is kept so, and a lookup may then give -0.

@@ -198,6 +198,8 @@ These hold for every shift of a table or a blend, by any F32.
 - An offset is refused as not finite exactly when it isn't finite. Any other offset gets just what `Table` or `Blend` makes of the shifted points, whether that's a chart or a refusal.
 - A shift always finishes, and never panics. It only reads the original, which the compiler checks.
 
+**Your own proofs can cite every law** in laws.stet, blend_laws.stet and shift_laws.stet, with the same limits, as in `proof saturation.pressure_comes_back_near(chart, 0, start)`. test/error_limits.sh has a whole program. Your prover goes over the law's proof again, which can take a minute the first time. A few laws use a private term, such as `fraction_of`, and slow/every_law.sh shows how to spell those out.
+
 ## Where the proofs stop
 - They assume std's claims, including those about `half`, and that memory doesn't run out while a table or a blend is built or shifted.
 - The limits on error are measured from the rounded points and the straight lines between them, and in F32 arithmetic. So a line that's really saturated can show a little superheat or subcooling, even at a point that you supplied: the demo's last one shows 0.01 °C of superheat.
@@ -217,4 +219,5 @@ These hold for every shift of a table or a blend, by any F32.
 - That a value from a table or a blend's curve is within a millionth of the exact straight line, measured against the larger of its step's ends. On a wide step that's much closer than what's proved, and so is a round trip. On the demo's R-134a, one comes back within 0.001 kPa or 0.0001 °C.
 - How close a coarse table comes to the demo's figures for R-134a, which way it errs, and how that improves with closer points.
 - That a wrapper can pass on every answer and refusal. One is built for C, JavaScript, Wasm, Python, Rust, Swift and Kotlin, and one is released and called from Python.
+- That an importer can cite the laws. test/error_limits.sh tries the six that limit a lookup's error, and slow/every_law.sh tries them all.
 - The three examples and the table's refusal above, which test/readme.sh builds and runs as a user would.

@@ -3,8 +3,8 @@
 // A table's lookup rounds at each operation, so two curves that touch could give answers in the
 // wrong order. Here an answer is rounded from the exact line, and rounding keeps any order.
 //
-// No proof of the code may lean on `half_is_whole`, which is for the laws alone. The prover can't
-// repeat that lemma in a program that imports the package, so such a program couldn't be released.
+// No proof of the code may lean on `half_is_whole`, which is for the laws alone. That lemma tries
+// every half, and every program that imports the package would have to repeat it to be released.
 
 part error_proofs, exact_proofs, fraction_proofs, side_proofs
 

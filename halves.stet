@@ -64,24 +64,35 @@ spec fn at_bits(bits: Int) -> F32 {
   if 0 <= bits <= 0xffff { F16.from_bits(u16(bits)).to_f32() } else { 0.0 }
 }
 
-// What the proofs need of one bit pattern: it isn't finite, or it's apart from the next half up.
+// A pattern isn't finite, or else its rank gives its value.
+spec fn is_ranked(bits: Int) -> Bool {
+  rank = rank_of_bits(bits)
+  not (-65_504.0 <= at_bits(bits) <= 65_504.0)
+    or (-top_rank <= rank <= top_rank and at_bits(bits) == at_rank(rank))
+}
+
+// A pattern that has a next half up is apart from it.
 spec fn is_spaced(bits: Int) -> Bool {
   rank = rank_of_bits(bits)
-  if rank.abs() > top_rank { return not (-65_504.0 <= at_bits(bits) <= 65_504.0) }
-  at_bits(bits) == at_rank(rank)
-    and (rank == top_rank or is_apart(at_rank(rank), at_rank(rank + 1)))
+  not (-top_rank <= rank < top_rank) or is_apart(at_rank(rank), at_rank(rank + 1))
 }
 
 // The prover has no formula for a half's value, but it can work one out. So it tries all 65,536.
+// Keep these two lemmas apart. An importer's prover repeats them, and can't prove them as one.
+proof fn row_is_ranked(high_byte: u8) {
+  claim every low_byte in 0..256 { is_ranked(256 * high_byte + low_byte) }
+}
+
 proof fn row_is_spaced(high_byte: u8) {
-  claim every low_byte in 0..256 { is_spaced(256 * high_byte + low_byte) } by { cases high_byte }
+  claim every low_byte in 0..256 { is_spaced(256 * high_byte + low_byte) }
 }
 
 proof fn pattern_is_spaced(bits: Int) {
   require 0 <= bits <= 0xffff
 
-  claim is_spaced(bits)
+  claim is_ranked(bits) and is_spaced(bits)
 
+  row_is_ranked(u8(bits / 256))
   row_is_spaced(u8(bits / 256))
 }
 
