@@ -22,10 +22,12 @@
 16. The original gives the same answers after a shift, whether it succeeds or is refused.
 17. A wrapper for any host language can pass on every answer and refusal, with all that it holds. The package's inner workings aren't offered to importers.
 18. An importer's proofs can cite every public law, with the same limits.
+19. A refusal's whole message names every offending point, by itself or within a run, and no other point.
 
 ## Other rules
 - -0 and 0 are the same number, so two neighbors that round to them are refused. A point that rounds to -0 is kept so, and a lookup may then give -0.
 - A point that doesn't fit in half precision is named for that alone. It isn't compared with its neighbors, nor they with each other.
+- Only neighbors that don't rise as supplied make a run in a message. Each pair that rounding merges keeps its own phrase, and a flaw in one quantity doesn't end a run in the other.
 - A line temperature that isn't finite gives `:not_a_number`, even if the pressure is out of range too.
 - Where a blend's mean is too flat for an F32 to tell several points apart, `pressure_at_mean` gives the highest of their pressures.
 - A shifted pressure fits if it rounds to a finite half, as a supplied one does. So a sum of 65,519 is held as 65,504, and 65,520 is refused.

@@ -39,7 +39,11 @@ Numbers are F32. The four lookups return an `Answer`, whose case is the range fl
 
     the pressures of points 0 and 1 (2015.5 and 2016.4) both round to 2016
 
-Many flaws make a long message, and a log line stops at about 1,000 bytes. So does the error from a `main` that fails, as the one above would. To see every flaw, catch the refusal and pass `"{refusal}"` to `Console.print`, as the demo does.
+Where two or more pairs in a row don't rise in the same quantity, as in a chart that's given hottest first, the message gives them as one phrase. So does a blend's or a shift's. A sound pair, or a flaw of another kind, ends the run, and the refusal itself still holds each pair.
+
+    the pressures of points 0 to 22 (2000 to 240) never rise
+
+Other flaws can still make a long message, and a log line stops at about 1,000 bytes. So does the error from a `main` that fails, as the one above would. To see every flaw, catch the refusal and pass `"{refusal}"` to `Console.print`, as the demo does.
 
 demo/main.stet is a fuller program, which makes its table a constant, as firmware would. Build it with `stet build demo/main.stet -o tmp/demo`. bench/main.stet times the calls. On one x86-64 machine a lookup took 17 ns with 24 points, and 54 ns with 63,487, the most that half precision allows.
 
@@ -212,7 +216,7 @@ These hold for every shift of a table or a blend, by any F32.
 
 ## What's only tested
 - That rounding picks the nearest half, which is tried on both sides of every halfway point.
-- How a refusal is worded, and that its message has every flaw or crossing.
+- How a refusal is worded, and that its whole message names every offending point, by itself or within a run, and no other.
 - That `point()` panics on an index that isn't in the table or the curve.
 - That a table takes four bytes a point, plus at most 256 whatever its size. Building one needs eight more a point, until it returns. A blend is the same, with at most 512. A shifted one is the same size, and shifting needs sixteen more a point, until it returns.
 - How near a round trip through a blend's mean ends.
@@ -220,4 +224,4 @@ These hold for every shift of a table or a blend, by any F32.
 - How close a coarse table comes to the demo's figures for R-134a, which way it errs, and how that improves with closer points.
 - That a wrapper can pass on every answer and refusal. One is built for C, JavaScript, Wasm, Python, Rust, Swift and Kotlin, and one is released and called from Python.
 - That an importer can cite the laws. test/error_limits.sh tries the six that limit a lookup's error, and slow/every_law.sh tries them all.
-- The three examples and the table's refusal above, which test/readme.sh builds and runs as a user would.
+- The three examples and the table's first refusal above, which test/readme.sh builds and runs as a user would.

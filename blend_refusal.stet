@@ -47,7 +47,7 @@ BlendRefusal is Shown {
 fn name_faults(curve: Curve, refusal: Refusal?) -> List<Text> {
   match refusal {
     none => []
-    some(:flawed(flaws)) => flaws.map(flaw => "in the {curve} list, {flaw}")
+    some(:flawed(flaws)) => phrases_for(flaws).map(phrase => "in the {curve} list, {phrase}")
     some(too_few) => ["in the {curve} list, {too_few}"]
   }
 }

@@ -76,9 +76,36 @@ Refusal is Shown {
   fn text(self) -> Text {
     match self {
       :too_few_points(count) => "a table needs at least 2 points, but got {count}"
-      :flawed(flaws) => flaws.map(flaw => "{flaw}").join("; ")
+      :flawed(flaws) => phrases_for(flaws).join("; ")
     }
   }
+}
+
+// Gives each flaw a phrase, except that two or more pairs in a row that don't rise share one.
+fn phrases_for(flaws: [Flaw]) -> List<Text> {
+  var phrases = List<Text>(), run_start: Entry? = none
+  for index, flaw in flaws {
+    :not_rising(quantity, a, b) = flaw else {
+      phrases.push("{flaw}")
+      continue
+    }
+
+    if flaws.get(index + 1) is some(:not_rising(next_quantity, next, _))
+        and next_quantity == quantity
+        and next.index == b.index {
+      if run_start is none { run_start = a }
+    } else if run_start.take() is some(first) {
+      phrases.push("{name_run(quantity, first, b)} never rise")
+    } else {
+      phrases.push("{flaw}")
+    }
+  }
+
+  phrases
+}
+
+fn name_run(quantity: Quantity, first: Entry, last: Entry) -> Text {
+  "the {quantity}s of points {first.index} to {last.index} ({first.value} to {last.value})"
 }
 
 // The claims above use these definitions, which share nothing with the code that they check.
