@@ -1,7 +1,7 @@
 # Notes
 
 ## Open questions
-- **Should a shift be refused when rounding spoils the shifted chart?** The ticket names two refusals: an offset that isn't finite, and a pressure that doesn't fit. But rounding the sums can also merge two neighbors, as 1023 and 1023.5 do when shifted by 2.6. It can make a blend's curves cross where they touched or nearly did, or shrink their shared range to one pressure. Such a chart would break rule 1, 9 or 10, so for now the shift is refused, and a tool has no corrected chart for that site. The alternatives are to drop or nudge points, which the ticket rules out, or to keep the offset beside the points, unrounded.
+None.
 
 ## Rules that must always hold
 1. Every table rises strictly in both pressure and temperature after rounding, so a lookup has one answer.
@@ -18,7 +18,7 @@
 12. A higher mean temperature never gives a lower pressure, nor the reverse, and a round trip from either side stays in range.
 13. A table or a blend takes four bytes a point, plus a fixed amount.
 14. A shifted chart has as many points as the original, with exactly the same temperatures. Each pressure is the held one plus the offset, summed as an F32 and then rounded to half precision. A blend's curves move by the same offset.
-15. A shifted chart is an ordinary table or blend, and keeps all the rules above. So a shift is refused if its offset isn't finite, or else if the shifted points would be refused as a new table or blend, and for nothing else. That refusal names what rule 2 or 9 would.
+15. A shifted chart is an ordinary table or blend, and keeps all the rules above. So a shift is refused if its offset isn't finite, or else if the shifted points would be refused as a new table or blend, and for nothing else. That includes a chart that only rounding spoils: no point is dropped or nudged to save it. The refusal names what rule 2 or 9 would.
 16. The original gives the same answers after a shift, whether it succeeds or is refused.
 17. A wrapper for any host language can pass on every answer and refusal, with all that it holds. The package's inner workings aren't offered to importers.
 18. An importer's proofs can cite every public law, with the same limits.

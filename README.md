@@ -135,7 +135,7 @@ fn main() {
     Point { pressure: 57.4, temperature: 60.0 },
   ])
 
-  // The job is a mile up. A shift can be refused, and the sea-level chart would then be wrong here.
+  // The job is a mile up. A shift can be refused, and the next example shows what to do then.
   site = sea_level.shifted(2.6) catch refusal {
     Console.print("can't correct for altitude: {refusal}")
     return
@@ -157,6 +157,44 @@ A table fails with a `ShiftRefusal`, and a blend with a `BlendShiftRefusal`. Bot
 2. `:bad_points(refusal)`, with what `Table` or `Blend` says of the shifted points. So it names each pressure that no longer fits in half precision, by its index and for a blend by its curve. A point's pressure is given as the sum, before rounding.
 
 **Even a small offset can be refused,** since rounding moves each sum a little differently. Very close neighbors can merge, as 1023 and 1023.5 do when shifted by 2.6. A blend's curves can cross where they touched or nearly did, and a very narrow shared range can shrink to one pressure. Giving both lists the same pressures avoids those last two.
+
+**If a shift is refused, keep the original chart.** Subtract the offset from each gauge reading before you pass it in, and add the offset to each pressure that you look up, with `pressure_at` or `pressure_at_mean`. Temperatures need no correction. This works for a table or a blend, and for any finite offset, since no point is rounded again.
+
+```stet
+import hvac/saturation { Blend, Point }
+
+fn main() {
+  // A chart for sea level, in psig and °F. Its curves touch, and a shift by 2.6 would cross them.
+  sea_level = Blend(
+    bubble_points: [
+      Point { pressure: 50.0, temperature: 20.0 },
+      Point { pressure: 80.0, temperature: 40.0 },
+      Point { pressure: 120.0, temperature: 60.0 },
+    ],
+    dew_points: [
+      Point { pressure: 50.0, temperature: 20.0 },
+      Point { pressure: 65.0, temperature: 30.0 },
+      Point { pressure: 80.0, temperature: 40.0 },
+      Point { pressure: 120.0, temperature: 60.0 },
+    ],
+  )
+
+  offset: F32 = 2.6
+
+  // The gauge reads 82.6 psig, and the suction line is at 50 °F.
+  match sea_level.superheat(82.6 - offset, 50.0) {
+    :in_range(degrees) => Console.print("superheat {degrees.to_fixed(1)} °F")  // superheat 10.0 °F
+    :below_range | :above_range => Console.print("the pressure is outside the dew curve")
+    :not_a_number => Console.print("check the sensors")
+  }
+
+  // The coil should average 40 °F.
+  match sea_level.pressure_at_mean(40.0) {
+    :in_range(psig) => Console.print("set {(psig + offset).to_fixed(1)} psig")  // set 82.6 psig
+    :below_range | :above_range | :not_a_number => Console.print("the chart has no such mean")
+  }
+}
+```
 
 ## Calling it from another language
 Write a small wrapper in Stet, with an `export fn` for each call that your tool needs, and release it with `stet release --lib`. An export can return any answer and fail with any refusal, and the host gets all that it holds. Keep a `Table` or a `Blend` in a private field of a type of your own, which the host gets as a handle. test/wrapper.sh has a whole wrapper, and reads it from Python.
@@ -224,4 +262,4 @@ These hold for every shift of a table or a blend, by any F32.
 - How close a coarse table comes to the demo's figures for R-134a, which way it errs, and how that improves with closer points.
 - That a wrapper can pass on every answer and refusal. One is built for C, JavaScript, Wasm, Python, Rust, Swift and Kotlin, and one is released and called from Python.
 - That an importer can cite the laws. test/error_limits.sh tries the six that limit a lookup's error, and slow/every_law.sh tries them all.
-- The three examples and the table's first refusal above, which test/readme.sh builds and runs as a user would.
+- The four examples and the table's first refusal above, which test/readme.sh builds and runs as a user would.

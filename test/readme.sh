@@ -17,7 +17,7 @@ cd "$work"
 stet new app tool empty
 cd app
 stet add "$package" hvac/saturation
-for example in 1 2 3; do
+for example in 1 2 3 4; do
   awk -v wanted="$example" '/^```/ { inside = ($0 == "```stet" && ++seen == wanted); next } inside' \
     "$package/README.md" > src/main.stet
   shown=$(sed -n 's|.*Console\.print(.*)  // ||p' src/main.stet)

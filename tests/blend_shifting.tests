@@ -93,6 +93,19 @@ test "a shift that would make touching curves cross is refused" {
   expect blend.shifted(2.5).glide_at(82.5) == :in_range(0.0)
 }
 
+test "after a refused shift, the original is read at the gauge's pressure less the offset" {
+  blend = blend_of(
+    [(50.0, 20.0), (80.0, 40.0), (120.0, 60.0)],
+    [(50.0, 20.0), (65.0, 30.0), (80.0, 40.0), (120.0, 60.0)],
+  )
+
+  offset: F32 = 2.6
+  expect blend.shifted(offset) fails :bad_points(:curves_cross([
+    Crossing { curve: :dew, index: 1, .. },
+  ]))
+  expect is_about(blend.superheat(82.6 - offset, 50.0), 10.0)
+}
+
 test "the largest blend keeps every half when it's shifted by zero" {
   points = every_half()
   site = Blend(points, points).shifted(0.0)
