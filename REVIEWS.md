@@ -35,3 +35,6 @@ None gives a wrong answer, and README.md promises none of these. It doesn't ment
 1. **An importer can't cite the six laws that limit error.** A claim with the step `proof saturation.pressure_comes_back_near(chart, 0, p)` fails `stet prove` and `stet release`, at the package's halves.stet:77, even after `stet prove deps` passes. `stet prove` fails there too for `temperature_comes_back_near`, `temperature_is_near_the_line`, `pressure_is_near_the_line`, `curve_pressure_comes_back` and `curve_temperature_comes_back`. The other 24 that were tried can be cited.
 2. **A wrapper for Python can't pass on an `Answer` or a refusal.** An `export fn` that returns or fails with one is rejected, as being in a private module, so the wrapper needs types of its own. A wrapper for C can pass on both.
 3. **A realistic chart can be refused a shift,** which the review above saw only for a made-up one. Take ln(psia) = 12.985 - 4100 / (°F + 459.67), in psig, with a bubble point every 10 °F from -50 to 150. Add a dew point every 5 psig from 0 to 600, each 0.1 °F warmer than that curve. It's built, but 24 of the 500 offsets from 0.01 to 5 are refused. None was with a glide of 0.2 °F or more, or with the same temperatures in both lists. This bears on the open question in NOTES.md.
+
+## What became of those gaps
+The owner ruled on all seven, in the ticket "Four things that stop a tool's author". An importer can now cite every law, a wrapper can pass on every answer and refusal, and a message gives a run of pairs that don't rise as one phrase. A shift that rounding spoils stays refused, and README.md says what to do then. Shifts in a row still round again, and a blend's arithmetic keeps its guards.
