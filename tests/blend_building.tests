@@ -1,23 +1,8 @@
 import saturation { Crossing, Curve, Entry, Point, PressureRange }
 import sim
 import tasks
-import ./helpers { a_bubble, a_dew, blend_a, blend_of, half_at }
-
-fn message_for(bubble: [(F32, F32)], dew: [(F32, F32)]) -> Text {
-  _ = blend_of(bubble, dew) catch refusal { return "{refusal}" }
-  "accepted"
-}
-
-fn crossings_of(bubble: [(F32, F32)], dew: [(F32, F32)]) -> List<Crossing> {
-  _ = blend_of(bubble, dew) catch :curves_cross(crossings) { return crossings }
-  []
-}
-
-fn crossing(curve: Curve, index: Int, pressure: F32, temperature: F32) -> Crossing {
-  Crossing { curve, index, point: Point { pressure, temperature } }
-}
-
-fn range(low: F32, high: F32) -> PressureRange { PressureRange { low, high } }
+import ./helpers/charts { a_bubble, a_dew, blend_a, blend_of, half_at }
+import ./helpers/refusals { crossing, crossings_of, message_for, range }
 
 test "each curve has its own size and rounded points" {
   blend = blend_of([(142.0, -5.0), (248.4, 5.0)], [(100.1, -5.0), (150.0, 0.1), (200.0, 5.0)])
@@ -47,13 +32,14 @@ test "a refusal gives what's wrong with both lists, bubble first" {
 
   too_few = "in the bubble list, a table needs at least 2 points, but got 1"
   merged = "in the dew list, the pressures of points 0 and 1 (2015.5 and 2016.4) both round to 2016"
-  expect message_for(bubble, dew) == "{too_few}; {merged}"
+  expect message_for(() => blend_of(bubble, dew)) == "{too_few}; {merged}"
 }
 
 test "a sound list isn't blamed for the other" {
   expect blend_of([], a_dew) fails :bad_lists(some(:too_few_points(0)), none)
   expect blend_of(a_bubble, []) fails :bad_lists(none, some(:too_few_points(0)))
-  expect message_for(a_bubble, []) == "in the dew list, a table needs at least 2 points, but got 0"
+  expect message_for(() => blend_of(a_bubble, []))
+    == "in the dew list, a table needs at least 2 points, but got 0"
 }
 
 test "every flaw in a long message says which list it's in" {
@@ -68,7 +54,7 @@ test "every flaw in a long message says which list it's in" {
     }
   }
 
-  expect message_for(pairs, pairs) == expected.join("; ")
+  expect message_for(() => blend_of(pairs, pairs)) == expected.join("; ")
 }
 
 test "ranges that share one pressure are refused" {
@@ -77,22 +63,22 @@ test "ranges that share one pressure are refused" {
   expect blend_of(low, high) fails :no_shared_range(bubble, dew)
     and bubble == range(50.0, 80.0)
     and dew == range(80.0, 97.0)
-  expect message_for(low, high)
+  expect message_for(() => blend_of(low, high))
     == "the bubble range (50 to 80) and the dew range (80 to 97) share only one pressure"
 
   // These cross at that pressure too, but the ranges are judged first.
-  expect message_for(high, low)
+  expect message_for(() => blend_of(high, low))
     == "the bubble range (80 to 97) and the dew range (50 to 80) share only one pressure"
 }
 
 test "ranges that share nothing are refused" {
-  expect message_for([(50.0, 20.0), (80.0, 40.0)], [(81.0, 50.0), (97.0, 60.0)])
+  expect message_for(() => blend_of([(50.0, 20.0), (80.0, 40.0)], [(81.0, 50.0), (97.0, 60.0)]))
     == "the bubble range (50 to 80) and the dew range (81 to 97) share no pressure"
 }
 
 test "the ranges are compared after rounding" {
   bubble: List<(F32, F32)> = [(50.0, 20.0), (80.02, 40.0)]
-  expect message_for(bubble, [(79.98, 50.0), (97.0, 60.0)])
+  expect message_for(() => blend_of(bubble, [(79.98, 50.0), (97.0, 60.0)]))
     == "the bubble range (50 to 80) and the dew range (80 to 97) share only one pressure"
   expect blend_of(bubble, [(79.96, 50.0), (97.0, 60.0)]) succeeds
 }
@@ -139,7 +125,7 @@ test "a point that's off the other curve by less than an F64 can tell is judged 
 test "a crossing's message says which way each point is wrong" {
   warm = "bubble point 1 (80.01, 50.1) is warmer than the dew curve"
   cold = "dew point 1 (80, 40) is colder than the bubble curve"
-  expect message_for([(50.0, 20.0), (80.01, 50.1)], [(50.0, 30.0), (80.0, 40.0)])
+  expect message_for(() => blend_of([(50.0, 20.0), (80.01, 50.1)], [(50.0, 30.0), (80.0, 40.0)]))
     == "the curves cross: {warm}; {cold}"
 }
 
@@ -150,5 +136,5 @@ test "a long crossing's message names every point" {
     300,
     i => "bubble point {i} ({i}, {i + 1}) is warmer than the dew curve",
   ) + List.filled_by(300, i => "dew point {i} ({i}, {i}) is colder than the bubble curve")
-  expect message_for(warm, cold) == "the curves cross: " + expected.join("; ")
+  expect message_for(() => blend_of(warm, cold)) == "the curves cross: " + expected.join("; ")
 }

@@ -3,7 +3,8 @@
 import half { F16 }
 import random
 import saturation { Blend, BlendRefusal, Crossing, Curve, Point, PressureRange, Refusal, Table }
-import ./helpers { half_at, top_rank, value_of }
+import ./helpers/answers { value_of }
+import ./helpers/charts { half_at, top_rank }
 import ./model { any_column, expect_back_near, expect_like_model, model_round, paired, probes }
 
 fn held(value: F32) -> F32 { F32(model_round(value) else panic("{value} fits")) }

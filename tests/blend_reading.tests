@@ -1,5 +1,6 @@
 import saturation { Answer, Blend, Curve, State }
-import ./helpers { blend_a, blend_of, every_half, is_about, value_of }
+import ./helpers/answers { is_about, value_of }
+import ./helpers/charts { blend_a, blend_of, every_half }
 
 const r134a: List<(F32, F32)> = [(142.0, -5.0), (191.5, 0.0), (248.4, 5.0)]
 

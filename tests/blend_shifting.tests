@@ -1,10 +1,7 @@
 import saturation { Blend, Crossing, Curve, Entry, Point, PressureRange }
-import ./helpers { blend_a, blend_of, curve_points, every_half, is_about, points_of }
-
-fn message_for(blend: Blend, offset: F32) -> Text {
-  _ = blend.shifted(offset) catch refusal { return "{refusal}" }
-  "accepted"
-}
+import ./helpers/answers { is_about }
+import ./helpers/charts { blend_a, blend_of, curve_points, every_half, points_of }
+import ./helpers/refusals { message_for }
 
 test "both curves move by the same offset, and keep their temperatures" {
   site = blend_a().shifted(2.5)
@@ -48,7 +45,7 @@ test "a shift that takes pressures too far names each by its curve and index" {
   )
 
   flaw = "the pressure of point 1 (66000) doesn't fit in half precision"
-  expect message_for(blend, 6000.0)
+  expect message_for(() => blend.shifted(6000.0))
     == "after the shift, in the bubble list, {flaw}; in the dew list, {flaw}"
   for curve in Curve.all { expect curve_points(blend, curve) == points_of(pairs) }
 }
@@ -62,14 +59,14 @@ test "a curve that survives a shift isn't blamed for the other" {
 test "a blend refuses an offset that isn't finite as such" {
   (blend, offset) = (blend_a(), each(F32.infinity(), -F32.infinity(), F32.nan()))
   expect blend.shifted(offset) fails :offset_not_finite
-  expect message_for(blend, offset) == "the offset isn't finite"
+  expect message_for(() => blend.shifted(offset)) == "the offset isn't finite"
   expect blend.superheat(63.0, 50.0) == :in_range(10.0)
 }
 
 test "a shift that would merge a curve's neighbors is refused" {
   blend = blend_of([(1023.0, 0.0), (1023.5, 1.0)], [(1000.0, 1.0), (1100.0, 2.0)])
   merged = "the pressures of points 0 and 1 (1025.6 and 1026.1) both round to 1026"
-  expect message_for(blend, 2.6) == "after the shift, in the bubble list, {merged}"
+  expect message_for(() => blend.shifted(2.6)) == "after the shift, in the bubble list, {merged}"
 }
 
 test "a shift that would leave the curves one shared pressure is refused" {
@@ -87,7 +84,7 @@ test "a shift that would make touching curves cross is refused" {
       == [Crossing { curve: :dew, index: 1, point: Point { pressure: 82.6, temperature: 20.0 } }]
 
   cold = "dew point 1 (82.6, 20) is colder than the bubble curve"
-  expect message_for(blend, 2.6) == "after the shift, the curves cross: {cold}"
+  expect message_for(() => blend.shifted(2.6)) == "after the shift, the curves cross: {cold}"
 
   // This offset needs no rounding, so the curves still touch.
   expect blend.shifted(2.5).glide_at(82.5) == :in_range(0.0)

@@ -1,22 +1,11 @@
 import saturation { Entry, Flaw, Point, Table }
 import sim
 import tasks
-import ./helpers { every_half, half_at, points_of, small_table, top_rank }
-
-fn flaws_of(pairs: [(F32, F32)]) -> List<Flaw> {
-  _ = Table(points_of(pairs)) catch :flawed(flaws) { return flaws }
-  []
-}
-
-fn message_for(pairs: [(F32, F32)]) -> Text {
-  _ = Table(points_of(pairs)) catch refusal { return "{refusal}" }
-  "accepted"
-}
-
-fn at(index: Int, value: F32) -> Entry { Entry { index, value } }
+import ./helpers/charts { every_half, half_at, small_table, table_of, top_rank }
+import ./helpers/refusals { at, flaws_of, message_for }
 
 test "entries round to the nearest half, and ties to the even one" {
-  chart = Table(points_of([(-50.1, -40.0), (2049.0, 0.1), (2051.0, 70.04)]))
+  chart = table_of([(-50.1, -40.0), (2049.0, 0.1), (2051.0, 70.04)])
   expect chart.size() == 3
   expect chart.point(0) == Point { pressure: -50.09375, temperature: -40.0 }
   expect chart.point(1) == Point { pressure: 2048.0, temperature: 0.0999755859375 }
@@ -25,8 +14,8 @@ test "entries round to the nearest half, and ties to the even one" {
 
 test "a table needs two points" {
   expect Table([]) fails :too_few_points(0)
-  expect Table(points_of([(1.0, 1.0)])) fails :too_few_points(1)
-  expect Table(points_of([(1.0, 1.0), (2.0, 2.0)])) succeeds
+  expect table_of([(1.0, 1.0)]) fails :too_few_points(1)
+  expect table_of([(1.0, 1.0), (2.0, 2.0)]) succeeds
 }
 
 test "neighbors that rounding would merge are named" {
@@ -67,13 +56,13 @@ test "a value that's too large is named, and the fall after it isn't" {
 }
 
 test "a refusal's message names each offending point" {
-  expect message_for([(1.0, 1.0)]) == "a table needs at least 2 points, but got 1"
-  expect message_for([(1.0, 1.0), (101_325.0, 2.0)])
+  expect message_for(() => table_of([(1.0, 1.0)])) == "a table needs at least 2 points, but got 1"
+  expect message_for(() => table_of([(1.0, 1.0), (101_325.0, 2.0)]))
     == "the pressure of point 1 (101325) doesn't fit in half precision"
 
   merged = "the pressures of points 0 and 1 (2048.2 and 2048.9) both round to 2048"
   falling = "the temperatures of points 0 and 1 (5 and 4) don't rise"
-  expect message_for([(2048.2, 5.0), (2048.9, 4.0)]) == "{merged}; {falling}"
+  expect message_for(() => table_of([(2048.2, 5.0), (2048.9, 4.0)])) == "{merged}; {falling}"
 }
 
 test "a long refusal's message has every flaw, of every kind and in both quantities" {
@@ -91,7 +80,7 @@ test "a long refusal's message has every flaw, of every kind and in both quantit
     }
   }
 
-  expect message_for(values.map(value => (value, value))) == expected.join("; ")
+  expect message_for(() => table_of(values.map(value => (value, value)))) == expected.join("; ")
 }
 
 test "the largest table keeps every half exactly" {

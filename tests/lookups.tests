@@ -1,5 +1,6 @@
 import saturation { Answer, Table }
-import ./helpers { every_half, points_of, small_table, value_of }
+import ./helpers/answers { value_of }
+import ./helpers/charts { every_half, small_table, table_of }
 
 fn temperature_at(pressure: F32) -> Answer { small_table().temperature_at(pressure) }
 fn pressure_at(temperature: F32) -> Answer { small_table().pressure_at(temperature) }
@@ -45,19 +46,19 @@ test "only an answer that's in range has a value" {
 }
 
 test "the range is that of the rounded points" {
-  chart = Table(points_of([(0.0, 0.0), (2048.9, 70.0)]))
+  chart = table_of([(0.0, 0.0), (2048.9, 70.0)])
   expect chart.temperature_at(2048.0) == :in_range(70.0)
   expect chart.temperature_at(2048.9) == :above_range
 }
 
 // In the next two tests, the first step's height has too many bits for an F32.
 test "rounding can't carry an answer past the end of its step" {
-  chart = Table(points_of([(-60_000.0, -60_000.0), (1.0, 0.003), (2.0, 0.004)]))
+  chart = table_of([(-60_000.0, -60_000.0), (1.0, 0.003), (2.0, 0.004)])
   expect value_of(chart.temperature_at(F32(1).nextafter(0.0))) <= chart.point(1).temperature
 }
 
 test "the last point is exact, however tall its step" {
-  chart = Table(points_of([(0.0, -60_000.0), (1.0, 0.001)]))
+  chart = table_of([(0.0, -60_000.0), (1.0, 0.001)])
   expect chart.temperature_at(1.0) == :in_range(chart.point(1).temperature)
 }
 

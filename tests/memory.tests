@@ -1,7 +1,7 @@
 import bytes
 import saturation { Blend, Table }
 import sim
-import ./helpers { every_half }
+import ./helpers/charts { every_half }
 
 // Some sizes are just past a power of two, where a list that grew by doubling would waste the most.
 const sizes = [2, 3, 23, 33, 257, 63_487]

@@ -2,7 +2,7 @@
 
 import random
 import saturation { Blend, Point, Quantity, Table }
-import ./helpers { half_at }
+import ./helpers/charts { half_at }
 import ./model { PointCount, model_round, paired }
 
 // Whether point `i` is no higher than the one before it, where both fit.

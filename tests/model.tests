@@ -2,7 +2,8 @@
 
 import random
 import saturation { Answer, Entry, Flaw, Point, Quantity, Table }
-import ./helpers { half_at, top_rank, value_of }
+import ./helpers/answers { value_of }
+import ./helpers/charts { half_at, top_rank }
 
 // A half has 11 significant bits, and no bit below 2^-24.
 pub fn model_round(value: F32) -> F64? {

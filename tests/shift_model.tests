@@ -2,8 +2,8 @@
 
 import random
 import saturation { Blend, Point, Table }
+import ./helpers/charts { curve_points, held_points }
 import ./blend_model { model_refusal, sound_lists }
-import ./helpers { curve_points, held_points }
 import ./model { PointCount, any_column, model_flaws, model_round, paired }
 
 // Offsets of both signs, from too small to move any half to too large for all of them.

@@ -1,5 +1,6 @@
 import saturation { Table }
-import ./helpers { points_of, small_table, value_of }
+import ./helpers/answers { value_of }
+import ./helpers/charts { small_table, table_of }
 
 // The small table's saturation temperature is -10 at a pressure of 110, and 15 at 400.
 
@@ -21,7 +22,7 @@ test "a saturated line reads 0, and not -0" {
 test "a saturated line reads 0 even if the sensor or the table has -0" {
   expect value_of(small_table().superheat(190.0, -0.0)).bits() == 0
 
-  chart = Table(points_of([(30.0, -20.0), (190.0, -0.0)]))
+  chart = table_of([(30.0, -20.0), (190.0, -0.0)])
   expect value_of(chart.subcooling(190.0, 0.0)).bits() == 0
 }
 

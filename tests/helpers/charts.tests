@@ -1,13 +1,25 @@
+// Makes points, tables and blends, reads their points back, and holds the charts that tests share.
+
 import half { F16 }
-import saturation { Answer, Blend, Curve, Point, Table }
+import saturation { Blend, Curve, Point, Table }
 
 // Each pair is a pressure and a temperature.
 pub fn points_of(pairs: [(F32, F32)]) -> List<Point> {
   pairs.map(((pressure, temperature)) => Point { pressure, temperature })
 }
 
+pub fn table_of(pairs: [(F32, F32)]) -> Table { Table(points_of(pairs)) }
+
+pub fn blend_of(bubble: [(F32, F32)], dew: [(F32, F32)]) -> Blend {
+  Blend(points_of(bubble), points_of(dew))
+}
+
 pub fn held_points(chart: Table) -> List<Point> {
   List.filled_by(chart.size(), i => chart.point(i))
+}
+
+pub fn curve_points(blend: Blend, curve: Curve) -> List<Point> {
+  List.filled_by(blend.size(curve), i => blend.point(curve, i))
 }
 
 // The bit pattern of 65,504, which is also how many positive half-precision numbers there are.
@@ -28,21 +40,7 @@ pub fn every_half() -> List<Point> {
 
 // A small table in round numbers, which starts in a vacuum.
 pub fn small_table() -> Table {
-  Table(points_of([(-50.0, -40.0), (30.0, -20.0), (190.0, 0.0), (470.0, 20.0)]))
-}
-
-pub fn value_of(answer: Answer) -> F32 { answer.value() else panic("expected a value: {answer}") }
-
-pub fn is_about(answer: Answer, expected: F32) -> Bool {
-  answer is :in_range(value) and (value - expected).abs() <= 0.001
-}
-
-pub fn blend_of(bubble: [(F32, F32)], dew: [(F32, F32)]) -> Blend {
-  Blend(points_of(bubble), points_of(dew))
-}
-
-pub fn curve_points(blend: Blend, curve: Curve) -> List<Point> {
-  List.filled_by(blend.size(curve), i => blend.point(curve, i))
+  table_of([(-50.0, -40.0), (30.0, -20.0), (190.0, 0.0), (470.0, 20.0)])
 }
 
 // A made-up chart in psig and °F, whose shared range is 50 to 196.
