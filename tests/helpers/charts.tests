@@ -8,6 +8,13 @@ pub fn points_of(pairs: [(F32, F32)]) -> List<Point> {
   pairs.map(((pressure, temperature)) => Point { pressure, temperature })
 }
 
+pub fn paired(pressures: [F32], temperatures: [F32]) -> List<Point> {
+  List.filled_by(pressures.size, i => Point {
+    pressure: pressures[i],
+    temperature: temperatures[i],
+  })
+}
+
 pub fn table_of(pairs: [(F32, F32)]) -> Table { Table(points_of(pairs)) }
 
 pub fn blend_of(bubble: [(F32, F32)], dew: [(F32, F32)]) -> Blend {

@@ -1,28 +1,13 @@
-// Compares shifts with the slow models of tables and blends.
+// Compares drawn shifts with the slow models.
 
 import random
-import saturation { Blend, Point, Table }
-import ./helpers/charts { curve_points, held_points }
-import ./blend_model { model_refusal, sound_lists }
-import ./model { PointCount, any_column, model_flaws, model_round, paired }
-
-// Offsets of both signs, from too small to move any half to too large for all of them.
-fn offsets(edit rng: random.Rng) -> List<F32> {
-  List.filled_by(50, i => F32((2.0 * rng.float() - 1.0).ldexp(i - 30)))
-}
-
-// The points must be halves already. Each sum is taken in an F64, and then rounded to an F32.
-fn model_sums(points: [Point], offset: F32) -> List<Point> {
-  points.map(point => Point { ..point, pressure: F32(F64(point.pressure) + offset) })
-}
-
-fn expect_rounded(held: [Point], sums: [Point]) {
-  expect held.size == sums.size
-  for i, sum in sums {
-    expect model_round(sum.pressure) == F64(held[i].pressure)
-    expect held[i].temperature.bits() == sum.temperature.bits()
-  }
-}
+import saturation { Blend, Table }
+import ./generators/columns { PointCount, any_column, offsets }
+import ./generators/curves { sound_lists }
+import ./helpers/charts { curve_points, held_points, paired }
+import ./models/blend { model_refusal }
+import ./models/shift { expect_rounded, model_sums }
+import ./models/table { model_flaws }
 
 test "a table is shifted or refused as the model says, and stays as it was" (
   seed: Int,

@@ -1,9 +1,7 @@
-// Compares the messages for drawn charts with a slow model, and reads back the points they name.
+// A slow model of a refusal's message, and a reader that finds the points that a message names.
 
-import random
-import saturation { Blend, Point, Quantity, Table }
-import ./helpers/charts { half_at }
-import ./model { PointCount, model_round, paired }
+import saturation { Point, Quantity }
+import ./table { model_round }
 
 // Whether point `i` is no higher than the one before it, where both fit.
 fn is_no_rise(values: [F32], i: Int) -> Bool {
@@ -71,7 +69,7 @@ fn points_named(message: Str, opening: Str) -> Set<Int> {
 }
 
 // Each list comes with the words that begin its phrases.
-fn expect_like_model(message: Str, lists: [(Text, List<Point>)]) {
+pub fn expect_message_like_model(message: Str, lists: [(Text, List<Point>)]) {
   var expected = List<Text>()
   for (lead, points) in lists {
     for quantity in Quantity.all {
@@ -84,67 +82,6 @@ fn expect_like_model(message: Str, lists: [(Text, List<Point>)]) {
   expect message == expected.join("; ")
 }
 
-fn as_blend(bubble: [Point], dew: [Point]) -> List<(Text, List<Point>)> {
+pub fn as_blend(bubble: [Point], dew: [Point]) -> List<(Text, List<Point>)> {
   [("in the bubble list, ", copy bubble), ("in the dew list, ", copy dew)]
-}
-
-// Falls, ties, merges, sound steps and values that don't fit, in any order. Halves are 2 apart
-// here.
-fn wandering_column(edit rng: random.Rng, size: Size) -> List<F32> {
-  steps: List<F32> = [-5.0, -5.0, -0.25, 0.0, 0.25, 5.0]
-  misfits: List<F32> = [F32.nan(), 70_000.0, -F32.infinity()]
-  var values = List<F32>(), value: F32 = 3000.0
-  for _ in 0..size {
-    value += steps[rng.below(steps.size)]
-    values.push(if rng.below(10) == 0 { misfits[rng.below(misfits.size)] } else { value })
-  }
-
-  values
-}
-
-fn wandering_points(edit rng: random.Rng, size: Size) -> List<Point> {
-  pressures = wandering_column(edit rng, size)
-  paired(pressures, wandering_column(edit rng, size))
-}
-
-test "a table's or a blend's message names just the offending points, with each run as one phrase" (
-  seed: Int,
-  size: PointCount,
-) {
-  var rng = random.new(seed)
-  bubble = wandering_points(edit rng, size)
-  dew = wandering_points(edit rng, size)
-
-  // A list that's accepted is checked too, as a message that names nothing.
-  var message = ""
-  _ = Table(bubble) catch refusal { message = "{refusal}" }
-  expect_like_model(message, [("", bubble)])
-
-  message = ""
-  _ = Blend(bubble, dew) catch refusal {
-    if refusal is :bad_lists(_, _) { message = "{refusal}" }
-  }
-
-  expect_like_model(message, as_blend(bubble, dew))
-}
-
-test "a shift's message does too" (seed: Int, size: PointCount) {
-  // Small pressures vanish in the sum, larger ones merge, and the largest don't fit.
-  var rng = random.new(seed), rank = 0
-  points = List.filled_by(size, i => {
-    rank += 1 + rng.below(31_000 / size)
-    Point { pressure: half_at(rank), temperature: F32(i) }
-  })
-
-  offset: F32 = each(60_000.0, 65_500.0)
-  sums = points.map(point => Point { ..point, pressure: point.pressure + offset })
-  (chart, blend) = (Table(points), Blend(points, points))
-
-  var message = ""
-  _ = chart.shifted(offset) catch refusal { message = "{refusal}" }
-  expect_like_model(message.trim_prefix("after the shift, "), [("", sums)])
-
-  message = ""
-  _ = blend.shifted(offset) catch refusal { message = "{refusal}" }
-  expect_like_model(message.trim_prefix("after the shift, "), as_blend(sums, sums))
 }
