@@ -2,16 +2,9 @@
 # Proves a program that makes each public law's claims its own, with the law as its only step. The
 # laws are read from the package, so one that's added later is covered too.
 # It takes over a minute. Run it in the package's folder after you change a proof.
-set -eu
+. test/setup.sh
 
-package=$PWD
-work=$(mktemp -d)
-trap 'rm -rf "$work"' EXIT
-
-cd "$work"
-stet new app tool empty
-cd app
-stet add "$package" hvac/saturation
+start_importer tool empty
 
 # An importer can't name the package's private terms, and spells them out like this.
 cat > src/main.stet <<'END'

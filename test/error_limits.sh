@@ -1,17 +1,9 @@
 #!/bin/sh
 # Proves and releases a program whose own claims rest on the package's published limits on error.
 # Its prover goes over each law's proof again, so only an importer shows that they can be cited.
-# It runs in the package's folder.
-set -eu
+. test/setup.sh
 
-package=$PWD
-work=$(mktemp -d)
-trap 'rm -rf "$work"' EXIT
-
-cd "$work"
-stet new app tool empty
-cd app
-stet add "$package" hvac/saturation
+start_importer tool empty
 
 cat > src/main.stet <<'END'
 import hvac/saturation { Blend, Curve, Point, Table }

@@ -1,22 +1,9 @@
 #!/bin/sh
 # Checks that a wrapper can pass on each public type, in each language that Stet can build for, and
 # that an importer is offered nothing but the calls in README.md and the laws.
-# It runs in the package's folder.
-set -eu
+. test/setup.sh
 
-package=$PWD
-work=$(mktemp -d)
-trap 'rm -rf "$work"' EXIT
-
-fail() {
-  echo "$1" >&2
-  exit 1
-}
-
-cd "$work"
-stet new wrapper package empty --name meter
-cd wrapper
-stet add "$package" hvac/saturation
+start_importer package empty --name meter
 
 # The names come from the package itself, so one that's added later is covered too.
 stet doc hvac/saturation --quiet | sed -n 's/^| pub //p' > "$work/offered"

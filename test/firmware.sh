@@ -1,17 +1,9 @@
 #!/bin/sh
 # Proves a meter's loop in a program that imports the package. The prover then goes over some of the
 # package's proofs again, and can't repeat all that it could here, so only an importer shows this.
-# It runs in the package's folder.
-set -eu
+. test/setup.sh
 
-package=$PWD
-work=$(mktemp -d)
-trap 'rm -rf "$work"' EXIT
-
-cd "$work"
-stet new app tool empty
-cd app
-stet add "$package" hvac/saturation
+start_importer tool empty
 
 cat > src/main.stet <<'END'
 import hvac/saturation { Blend, Point, Table }

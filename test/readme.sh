@@ -1,24 +1,13 @@
 #!/bin/sh
 # Does what README.md tells a user to do, and compares what's printed with what it shows.
-# It runs in the package's folder.
-set -eu
+. test/setup.sh
 
-package=$PWD
-work=$(mktemp -d)
-trap 'rm -rf "$work"' EXIT
-
-fail() {
-  echo "README.md: $1" >&2
-  exit 1
-}
+start_importer tool empty
 
 # Each example is a block of Stet, and its output is in the comments after its prints.
-cd "$work"
-stet new app tool empty
-cd app
-stet add "$package" hvac/saturation
-for example in 1 2 3 4; do
-  awk -v wanted="$example" '/^```/ { inside = ($0 == "```stet" && ++seen == wanted); next } inside' \
+examples=$(grep -c '^```stet' "$package/README.md") || fail "README.md has no examples"
+for example in $(seq "$examples"); do
+  awk -v wanted="$example" '/^```/ { inside = (/^```stet/ && ++seen == wanted); next } inside' \
     "$package/README.md" > src/main.stet
   shown=$(sed -n 's|.*Console\.print(.*)  // ||p' src/main.stet)
   [ -n "$shown" ] || fail "example $example shows no output"
@@ -33,5 +22,5 @@ cd "$package"
 shown=$(sed -n '/a refusal prints like this:$/{n;n;s/^    //p;}' README.md)
 stet build demo/main.stet -o "$work/demo"
 printed=$("$work/demo" | sed -n 's/^Refused: \([^;]*\);.*/\1/p')
-[ -n "$shown" ] || fail "it shows no refusal"
+[ -n "$shown" ] || fail "README.md shows no refusal"
 [ "$printed" = "$shown" ] || fail "the refusal shows '$shown', but prints '$printed'"

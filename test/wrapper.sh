@@ -1,16 +1,8 @@
 #!/bin/sh
 # Releases a wrapper that passes on the package's answers and refusals, and reads them from Python.
-# It runs in the package's folder.
-set -eu
+. test/setup.sh
 
-package=$PWD
-work=$(mktemp -d)
-trap 'rm -rf "$work"' EXIT
-
-cd "$work"
-stet new wrapper package empty --name meter
-cd wrapper
-stet add "$package" hvac/saturation
+start_importer package empty --name meter
 
 cat > meter.stet <<'END'
 pub module
