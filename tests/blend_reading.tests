@@ -1,6 +1,6 @@
 import saturation { Answer, Blend, Curve, State }
 import ./helpers/answers { is_about, value_of }
-import ./helpers/charts { blend_a, blend_of, every_half }
+import ./helpers/charts { blend_a, blend_of, every_half, table_of }
 
 const r134a: List<(F32, F32)> = [(142.0, -5.0), (191.5, 0.0), (248.4, 5.0)]
 
@@ -30,6 +30,22 @@ test "each curve is read over its whole range, and no further" {
   expect blend.pressure_at(curve, F32.nan()) == :not_a_number
 }
 
+// These two tests are why a table and a blend can't share one lookup.
+test "a blend's answer can differ from a table's in its last digit" {
+  pairs: List<(F32, F32)> = [(2000.0, 0.0), (2400.0, 40.0)]
+  expect table_of(pairs).temperature_at(2001.0) == :in_range(F32(0.1).nextafter(0.0))
+  expect blend_of(pairs, pairs).temperature_at(each(Curve.all), 2001.0) == :in_range(0.1)
+}
+
+test "at a point whose temperature is -0, a table gives -0 and a blend gives 0" {
+  pairs: List<(F32, F32)> = [(30.0, -20.0), (190.0, -0.0)]
+  expect value_of(table_of(pairs).temperature_at(190.0)).bits() == F32(-0.0).bits()
+
+  blend = blend_of(pairs, pairs)
+  expect value_of(blend.temperature_at(each(Curve.all), 190.0)).bits() == 0
+  expect value_of(blend.mean_temperature_at(190.0)).bits() == 0
+}
+
 test "superheat is from the dew curve, and subcooling from the bubble curve" {
   expect blend_a().superheat(63.0, 50.0) == :in_range(10.0)
   expect is_about(blend_a().subcooling(63.0, 50.0), -21.333)
@@ -51,6 +67,13 @@ test "a line temperature that isn't finite is flagged, whatever the pressure" {
   expect blend_a().superheat(pressure, line) == :not_a_number
   expect blend_a().subcooling(pressure, line) == :not_a_number
   expect blend_a().state(pressure, line) == :not_a_number
+}
+
+test "the most extreme line temperatures don't overflow, and have a state" {
+  line = each(F32.max_value(), -F32.max_value())
+  expect blend_a().superheat(80.0, line) == :in_range(line)
+  expect blend_a().subcooling(80.0, line) == :in_range(-line)
+  expect blend_a().state(80.0, line) == :in_range(if line > 0.0 { :vapor } else { :liquid })
 }
 
 test "a saturated line reads 0, and not -0" {

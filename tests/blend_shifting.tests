@@ -74,6 +74,10 @@ test "a shift that would leave the curves one shared pressure is refused" {
   expect blend.shifted(2.6) fails :bad_points(:no_shared_range(bubble, dew))
     and bubble == PressureRange { low: 1026.0, high: 1103.0 }
     and dew == PressureRange { low: 902.5, high: 1026.0 }
+
+  ranges = "the bubble range (1026 to 1103) and the dew range (902.5 to 1026)"
+  expect message_for(() => blend.shifted(2.6))
+    == "after the shift, {ranges} share only one pressure"
 }
 
 test "a shift that would make touching curves cross is refused" {

@@ -65,6 +65,14 @@ test "a refusal's message names each offending point" {
   expect message_for(() => table_of([(2048.2, 5.0), (2048.9, 4.0)])) == "{merged}; {falling}"
 }
 
+test "a single point is only too few, even if it doesn't fit" {
+  expect table_of([(F32.nan(), F32.infinity())]) fails :too_few_points(1)
+  expect message_for(() => table_of([(F32.nan(), F32.infinity())]))
+    == "a table needs at least 2 points, but got 1"
+  expect message_for(() => table_of([(1.0, 0.0), (2.0, F32.infinity())]))
+    == "the temperature of point 1 (Infinity) doesn't fit in half precision"
+}
+
 test "a long refusal's message has every flaw, of every kind and in both quantities" {
   block: List<F32> = [2048.25, 2048.75, 5.0, 70_000.0]
   values = List.filled_by(400, i => block[i % 4])

@@ -32,6 +32,13 @@ test "a blend given hottest first gets two phrases for each list" {
   expect message_for(() => Blend(hottest_first(), hottest_first())) == phrases.join("; ")
 }
 
+test "a blend's message can give a run in one list, and too few points in the other" {
+  run = "in the bubble list, the pressures of points 0 to 2 (3 to 1) never rise"
+  too_few = "in the dew list, a table needs at least 2 points, but got 1"
+  expect message_for(() => Blend(with_pressures([3.0, 2.0, 1.0]), with_pressures([1.0])))
+    == "{run}; {too_few}"
+}
+
 test "the largest chart given hottest first gets two phrases too" {
   run = "of points 0 to 63486 (65504 to -65504) never rise"
   expect message_for(() => Table(every_half().reversed()))
@@ -63,6 +70,11 @@ test "merged pairs end a run, and make none of their own" {
 
   points = with_pressures([3000.1, 2500.0, 2048.2, 2048.4, 2048.6, 2.0, 1.0])
   expect message_for(() => Table(points)) == phrases.join("; ")
+}
+
+test "pairs that fall make a run, even if they round to one number" {
+  expect message_for(() => Table(with_pressures([2048.9, 2048.6, 2048.2])))
+    == "the pressures of points 0 to 2 (2048.9 to 2048.2) never rise"
 }
 
 test "a run of pressures doesn't go on into the temperatures" {

@@ -36,6 +36,15 @@ test "a table can be shifted by zero, or there and back" {
   expect held_points(sea_level.shifted(2.6).shifted(-2.6)) == held_points(sea_level)
 }
 
+test "each shift rounds again, so many small ones aren't one large one" {
+  chart = table_of([(100.0, 0.0), (300.0, 50.0)])
+  expect held_points(chart.shifted(2.6)) == points_of([(102.625, 0.0), (302.5, 50.0)])
+
+  var site = copy chart
+  for _ in 0..26 { site = site.shifted(0.1) }
+  expect held_points(site) == points_of([(103.25, 0.0), (300.0, 50.0)])
+}
+
 test "a negative offset turns absolute pressures into gauge pressures" {
   gauge = table_of([(243.3, -5.0), (292.8, 0.0), (349.7, 5.0)]).shifted(-101.3)
   expect held_points(gauge) == points_of([(142.0, -5.0), (191.5, 0.0), (248.5, 5.0)])
