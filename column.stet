@@ -1,4 +1,5 @@
-// A column is one quantity of a table: half-precision numbers that rise strictly.
+// A column is one quantity of a table: half-precision numbers that rise strictly. A step runs
+// from one entry to the next, and everywhere in the package it has its lower entry's index.
 
 part column_proofs
 

@@ -36,9 +36,9 @@ pub spec fn is_read_from(from: [F16], to: [F16], x: F32, answer: Answer) -> Bool
 
 // Within each step, `y` is what the step's straight line gives for `x`.
 pub spec fn is_on_line(from: [F16], to: [F16], x: F32, y: F32) -> Bool {
-  from.size == to.size and every i in 1..from.size {
-    if from[i - 1].to_f32() <= x < from[i].to_f32() {
-      y == line(from[i - 1].to_f32(), from[i].to_f32(), to[i - 1].to_f32(), to[i].to_f32(), x)
+  from.size == to.size and every i in 0..from.size - 1 {
+    if from[i].to_f32() <= x < from[i + 1].to_f32() {
+      y == line(from[i].to_f32(), from[i + 1].to_f32(), to[i].to_f32(), to[i + 1].to_f32(), x)
     }
   }
 }
@@ -62,16 +62,16 @@ pub proof fn line_never_falls(x0: F32, x1: F32, y0: F32, y1: F32, a: F32, b: F32
   prove y0 + ta * (y1 - y0) <= y0 + tb * (y1 - y0)
 }
 
-// Returns the step that `x` is in, as the position of its upper entry.
+// Returns the step that `x` is in. An entry is in the step that it starts, except for the last.
 pub spec fn step_of(entries: [F16], x: F32) -> Int {
   claim if is_column(entries) and entries[0].to_f32() <= x <= entries[entries.size - 1].to_f32() {
-    1 <= result < entries.size
-      and entries[result - 1].to_f32() <= x <= entries[result].to_f32()
-      and (x < entries[result].to_f32() or result == entries.size - 1)
+    0 <= result < entries.size - 1
+      and entries[result].to_f32() <= x <= entries[result + 1].to_f32()
+      and (x < entries[result + 1].to_f32() or result == entries.size - 2)
   }
 
-  last = entries.size - 1
-  if last <= 1 or entries[last - 1].to_f32() <= x { last } else { step_of(entries[..last], x) }
+  top = entries.size - 2
+  if top <= 0 or entries[top].to_f32() <= x { top } else { step_of(entries[..top + 1], x) }
 }
 
 pub proof fn reading_never_falls(from: [F16], to: [F16], a: F32, ya: F32, b: F32, yb: F32) {
@@ -82,16 +82,10 @@ pub proof fn reading_never_falls(from: [F16], to: [F16], a: F32, ya: F32, b: F32
   claim ya <= yb
 
   // Either an entry lies between the two inputs, or they're on the same line.
-  i = step_of(from, a)
-  if b < from[i].to_f32() {
-    line_never_falls(
-      from[i - 1].to_f32(),
-      from[i].to_f32(),
-      to[i - 1].to_f32(),
-      to[i].to_f32(),
-      a,
-      b,
-    )
+  step = step_of(from, a)
+  (x0, x1) = (from[step].to_f32(), from[step + 1].to_f32())
+  if b < x1 {
+    line_never_falls(x0, x1, to[step].to_f32(), to[step + 1].to_f32(), a, b)
   }
 }
 

@@ -30,11 +30,11 @@ pub fn from_ticks(count: Int) -> F32 { F32(F64(count) / F64(ticks_per_unit)) }
 // A step of a pair of columns, in ticks.
 data Line { x0: Int, x1: Int, y0: Int, y1: Int }
 
-// Returns the step that holds `x`, as the position of its lower entry.
+// Returns the step that holds `x`.
 fn step_at(from: [F16], x: F32) -> Int {
   proved require is_column(from) and covers(from, x)
 
-  claim result == step_of(from, x) - 1 and holds(from, result, x)
+  claim result == step_of(from, x) and holds(from, result, x)
 
   step = from[1..from.size - 1].partition_point(entry => entry.to_f32() <= x)
   prove holds(from, step, x) and (x < from[step + 1].to_f32() or step == from.size - 2)

@@ -60,7 +60,7 @@ spec fn on_step(from: [F16], to: [F16], step: Int, x: F32) -> Int {
 pub spec fn tick_reading(from: [F16], to: [F16], x: F32) -> Int {
   opaque
 
-  on_step(from, to, step_of(from, x) - 1, x)
+  on_step(from, to, step_of(from, x), x)
 }
 
 // What a lookup gives for an `x` that's in range.
@@ -179,7 +179,7 @@ proof fn any_step_gives_reading(from: [F16], to: [F16], step: Int, x: F32) {
   claim tick_reading(from, to, x) == on_step(from, to, step, x)
 
   rises_throughout(from)
-  other = step_of(from, x) - 1
+  other = step_of(from, x)
   prove step - 1 <= other <= step + 1
   step_is_exact_at_ends(from, to, step, x)
   step_is_exact_at_ends(from, to, other, x)
@@ -190,7 +190,7 @@ pub proof fn reading_is_between_points(from: [F16], to: [F16], x: F32) {
 
   claim is_read_from(from, to, x, :in_range(reading(from, to, x)))
 
-  step = step_of(from, x) - 1
+  step = step_of(from, x)
   y = reading(from, to, x)
   step_is_whole(to, step)
   step_stays_inside(from, to, step, x)
@@ -211,7 +211,7 @@ pub proof fn reading_never_falls(from: [F16], to: [F16], a: F32, b: F32) {
   claim -65_504.0 <= reading(from, to, a) <= reading(from, to, b) <= 65_504.0
 
   // Either both inputs are in one step, or an entry lies between them.
-  (i, j) = (step_of(from, a) - 1, step_of(from, b) - 1)
+  (i, j) = (step_of(from, a), step_of(from, b))
   step_stays_inside(from, to, i, a)
   step_stays_inside(from, to, j, b)
   prove tick_reading(from, to, a) == on_step(from, to, i, a)

@@ -27,7 +27,7 @@ spec fn side_of_step(from: [F16], to: [F16], step: Int, x: F32, y: F32) -> Side 
 pub spec fn exact_side(from: [F16], to: [F16], x: F32, y: F32) -> Side? {
   opaque
 
-  if covers(from, x) { side_of_step(from, to, step_of(from, x) - 1, x, y) } else { none }
+  if covers(from, x) { side_of_step(from, to, step_of(from, x), x, y) } else { none }
 }
 
 proof fn lines_agree_where_they_meet(x0: Int, x1: Int, x2: Int, y0: Int, y1: Int, y2: Int, y: Int) {
@@ -43,7 +43,7 @@ proof fn any_step_gives_side(from: [F16], to: [F16], step: Int, x: F32, y: F32) 
 
   rises_throughout(from)
   prove covers(from, x)
-  other = step_of(from, x) - 1
+  other = step_of(from, x)
   prove step - 1 <= other <= step + 1
   if other != step {
     i = min(step, other)
@@ -181,7 +181,7 @@ pub proof fn curves_keep_order(
 
   claim reading(low_xs, low_ys, x) <= reading(high_xs, high_ys, x)
 
-  (i, j) = (step_of(low_xs, x) - 1, step_of(high_xs, x) - 1)
+  (i, j) = (step_of(low_xs, x), step_of(high_xs, x))
   step_is_whole(low_xs, i)
   step_is_whole(low_ys, i)
   step_is_whole(high_xs, j)
