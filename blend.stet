@@ -151,7 +151,7 @@ pub fn Blend.temperature_at(self, curve: Curve, pressure: F32) -> Answer {
   claim terminates
 
   chart = @chart(curve)
-  exact.look_up(chart.pressures, chart.temperatures, pressure)
+  exact.look_up_in_ticks(chart.pressures, chart.temperatures, pressure)
 }
 
 // The bubble or dew pressure at a temperature, anywhere in that curve's range.
@@ -165,7 +165,7 @@ pub fn Blend.pressure_at(self, curve: Curve, temperature: F32) -> Answer {
   claim terminates
 
   chart = @chart(curve)
-  exact.look_up(chart.temperatures, chart.pressures, temperature)
+  exact.look_up_in_ticks(chart.temperatures, chart.pressures, temperature)
 }
 
 // How far a vapor line is above the dew temperature. It's negative if the line is below it.

@@ -15,8 +15,10 @@ pub fn rounded(value: F32) -> F32 { F16.from_f32(value).to_f32() }
 // This is false for a NaN, and for a number so large that it rounds to an infinity.
 pub fn fits(value: F32) -> Bool { -largest_half <= rounded(value) <= largest_half }
 
-// Finds where `x` lies in one column, and returns the number at that place in the other.
-pub fn look_up(from: [F16], to: [F16], x: F32) -> Answer {
+// A table's lookup. It finds where `x` lies in one column, and returns the number at that place in
+// the other, rounding at each operation. A blend uses the slower `look_up_in_ticks`, in exact.stet,
+// which rounds only at the end. Their last digits differ, so neither can replace the other.
+pub fn look_up_in_floats(from: [F16], to: [F16], x: F32) -> Answer {
   require from.size == to.size, from.size >= 2
   proved require is_column(from) and is_column(to)
 

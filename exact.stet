@@ -1,7 +1,8 @@
 // Follows the straight lines of a pair of columns in whole numbers, and rounds only the answer.
 //
-// A table's lookup rounds at each operation, so two curves that touch could give answers in the
-// wrong order. Here an answer is rounded from the exact line, and rounding keeps any order.
+// A table's lookup, `look_up_in_floats` in column.stet, rounds at each operation. So two curves
+// that touch could give answers in the wrong order. Here an answer is rounded from the exact line,
+// and rounding keeps any order.
 //
 // No proof of the code may lean on `half_is_whole`, which is for the laws alone. That lemma tries
 // every half, and every program that imports the package would have to repeat it to be released.
@@ -61,8 +62,9 @@ fn line_of(from: [F16], to: [F16], step: Int) -> Line {
   }
 }
 
-// Finds where `x` lies in one column, and returns the number at that place in the other.
-pub fn look_up(from: [F16], to: [F16], x: F32) -> Answer {
+// A blend's lookup. It finds where `x` lies in one column, and returns the number at that place in
+// the other.
+pub fn look_up_in_ticks(from: [F16], to: [F16], x: F32) -> Answer {
   proved require are_columns(from, to)
 
   claim is_answer_for(from, to, x, result)
@@ -75,7 +77,7 @@ pub fn look_up(from: [F16], to: [F16], x: F32) -> Answer {
   :in_range(from_ticks(ticks_at(from, to, x)))
 }
 
-// The same in ticks, rounded down, for an `x` that's known to be in range.
+// That answer as a count of ticks, rounded down, for an `x` that's known to be in range.
 pub fn ticks_at(from: [F16], to: [F16], x: F32) -> Int {
   proved require are_columns(from, to) and covers(from, x)
 

@@ -12,7 +12,7 @@ part refusal, shift, shift_laws, shift_refusal
 
 import half { F16 }
 import ./column {
-  fits, fraction_of, interpolate, is_column, is_on_line, is_read_from, look_up, rounded,
+  fits, fraction_of, interpolate, is_column, is_on_line, is_read_from, look_up_in_floats, rounded,
 }
 import ./exact { covers, exact_side, is_answer_for }
 import ./halves { is_near }
@@ -120,7 +120,7 @@ pub fn Table.temperature_at(self, pressure: F32) -> Answer {
   claim never panics
   claim terminates
 
-  look_up(@pressures, @temperatures, pressure)
+  look_up_in_floats(@pressures, @temperatures, pressure)
 }
 
 // The saturation pressure at a temperature.
@@ -132,7 +132,7 @@ pub fn Table.pressure_at(self, temperature: F32) -> Answer {
   claim never panics
   claim terminates
 
-  look_up(@temperatures, @pressures, temperature)
+  look_up_in_floats(@temperatures, @pressures, temperature)
 }
 
 // How far a vapor line is above the saturation temperature at its pressure. It's negative if the
