@@ -65,13 +65,6 @@ pub fn Blend.new(bubble_points: [Point], dew_points: [Point]) -> Blend fails Ble
   Blend { bubble, dew }
 }
 
-fn refusal_of(points: [Point]) -> Refusal? {
-  claim if Table(points) fails refusal { identical(result, some(refusal)) } else { result is none }
-
-  _ = Table(points) catch refusal { return refusal }
-  none
-}
-
 fn range_of(chart: Table) -> PressureRange {
   PressureRange { low: chart.point(0).pressure, high: chart.point(chart.size() - 1).pressure }
 }
@@ -83,31 +76,6 @@ fn overlap(a: PressureRange, b: PressureRange) -> PressureRange {
 
 fn shared_range(bubble: Table, dew: Table) -> PressureRange {
   overlap(range_of(bubble), range_of(dew))
-}
-
-// Both curves are straight between their points, so if they cross, a point is on the wrong side.
-fn find_crossings(curve: Curve, supplied: [Point], own: Table, other: Table) -> List<Crossing> {
-  proved require supplied.size == own.size()
-
-  claim every crossing in result { is_true_crossing(crossing, curve, supplied, own, other) }
-  claim names_every_crossing(result, curve, own, other)
-  claim are_in_order(result)
-
-  wrong_side: exact.Side = match curve {
-    :bubble => :above
-    :dew => :below
-  }
-
-  var crossings = List<Crossing>()
-  for index, point in supplied {
-    invariant every crossing in crossings { crossing.curve == curve and crossing.index < index }
-
-    held = own.point(index)
-    side = exact.side_of(other.pressures, other.temperatures, held.pressure, held.temperature)
-    if side == wrong_side { crossings.push(Crossing { curve, index, point }) }
-  }
-
-  crossings
 }
 
 fn Blend.chart(self, curve: Curve) -> read Table {

@@ -1,4 +1,4 @@
-// Says why two lists of points can't become a blend.
+// Why two lists of points can't become a blend: the types, then the search, and then the wording.
 
 part of saturation
 
@@ -17,6 +17,38 @@ pub type BlendRefusal =
   | no_shared_range(PressureRange, PressureRange)
   // The bubble points come first, and each list's are in order.
   | curves_cross(List<Crossing>)
+
+fn refusal_of(points: [Point]) -> Refusal? {
+  claim if Table(points) fails refusal { identical(result, some(refusal)) } else { result is none }
+
+  _ = Table(points) catch refusal { return refusal }
+  none
+}
+
+// Both curves are straight between their points, so if they cross, a point is on the wrong side.
+fn find_crossings(curve: Curve, supplied: [Point], own: Table, other: Table) -> List<Crossing> {
+  proved require supplied.size == own.size()
+
+  claim every crossing in result { is_true_crossing(crossing, curve, supplied, own, other) }
+  claim names_every_crossing(result, curve, own, other)
+  claim are_in_order(result)
+
+  wrong_side: exact.Side = match curve {
+    :bubble => :above
+    :dew => :below
+  }
+
+  var crossings = List<Crossing>()
+  for index, point in supplied {
+    invariant every crossing in crossings { crossing.curve == curve and crossing.index < index }
+
+    held = own.point(index)
+    side = exact.side_of(other.pressures, other.temperatures, held.pressure, held.temperature)
+    if side == wrong_side { crossings.push(Crossing { curve, index, point }) }
+  }
+
+  crossings
+}
 
 Crossing is Shown {
   fn text(self) -> Text {

@@ -7,8 +7,9 @@ pub module
 
 // Each type that a caller meets is declared in a part. A wrapper for Python or Rust can't export an
 // alias of a type from a private module.
-part answer, blend, blend_laws, blend_proofs, blend_refusal, laws, mean, mean_proofs
-part refusal, shift, shift_laws, shift_refusal
+part answer, laws, table_refusal, table_refusal_proofs
+part blend, blend_laws, blend_proofs, blend_refusal, blend_refusal_proofs, mean, mean_proofs
+part shift, shift_laws, shift_refusal
 
 import half { F16 }
 import ./column {

@@ -1,4 +1,5 @@
-// Says why a chart can't be shifted.
+// Why a chart can't be shifted: the types, and then the wording. The search is a table's or a
+// blend's.
 
 part of saturation
 
