@@ -26,7 +26,7 @@ pub fn Blend.new(bubble_points: [Point], dew_points: [Point]) -> Blend fails Ble
   }
 
   // A crossing names every point on the wrong side, once, and no other.
-  claim if fails :curves_cross(named) { are_in_order(named) }
+  claim if fails :curves_cross(named) { crossings_are_in_order(named) }
   claim if fails :curves_cross(named)
       and Table(bubble_points) returns bubbles
       and Table(dew_points) returns dews {

@@ -31,7 +31,7 @@ fn find_crossings(curve: Curve, supplied: [Point], own: Table, other: Table) -> 
 
   claim every crossing in result { is_true_crossing(crossing, curve, supplied, own, other) }
   claim names_every_crossing(result, curve, own, other)
-  claim are_in_order(result)
+  claim crossings_are_in_order(result)
 
   wrong_side: exact.Side = match curve {
     :bubble => :above
@@ -52,19 +52,20 @@ fn find_crossings(curve: Curve, supplied: [Point], own: Table, other: Table) -> 
 
 Crossing is Shown {
   fn text(self) -> Text {
-    fault = match @curve {
+    side = match @curve {
       :bubble => "warmer than the dew curve"
       :dew => "colder than the bubble curve"
     }
 
-    "{@curve} point {@index} ({@point.pressure}, {@point.temperature}) is {fault}"
+    "{@curve} point {@index} ({@point.pressure}, {@point.temperature}) is {side}"
   }
 }
 
 BlendRefusal is Shown {
   fn text(self) -> Text {
     match self {
-      :bad_lists(bubble, dew) => (name_faults(:bubble, bubble) + name_faults(:dew, dew)).join("; ")
+      :bad_lists(bubble, dew) =>
+        (phrases_for_list(:bubble, bubble) + phrases_for_list(:dew, dew)).join("; ")
       :no_shared_range(bubble, dew) => {
         do_touch = bubble.high == dew.low or dew.high == bubble.low
         overlap = if do_touch { "only one pressure" } else { "no pressure" }
@@ -75,8 +76,8 @@ BlendRefusal is Shown {
   }
 }
 
-// Each fault names its list, so it can be read alone, or in a message that was cut short.
-fn name_faults(curve: Curve, refusal: Refusal?) -> List<Text> {
+// Each phrase names its list, so it can be read alone, or in a message that was cut short.
+fn phrases_for_list(curve: Curve, refusal: Refusal?) -> List<Text> {
   match refusal {
     none => []
     some(:flawed(flaws)) => phrases_for(flaws).map(phrase => "in the {curve} list, {phrase}")

@@ -47,25 +47,23 @@ spec fn names_every_crossing(
   other: Table,
 ) -> Bool {
   every i in 0..own.pressures.size {
-    not is_wrong_at(curve, own, other, i) or names_point(crossings, curve, i)
+    not is_wrong_at(curve, own, other, i) or names_crossing_at(crossings, curve, i)
   }
 }
 
-spec fn names_point(crossings: [Crossing], curve: Curve, i: Int) -> Bool {
+spec fn names_crossing_at(crossings: [Crossing], curve: Curve, i: Int) -> Bool {
   any crossing in crossings { crossing.curve == curve and crossing.index == i }
 }
 
 // The order is strict, so no point is named twice.
-spec fn are_in_order(crossings: [Crossing]) -> Bool {
+spec fn crossings_are_in_order(crossings: [Crossing]) -> Bool {
   every j in 0..crossings.size {
-    every i in 0..j {
-      if crossings[i].curve == crossings[j].curve {
-        crossings[i].index < crossings[j].index
-      } else {
-        crossings[i].curve is :bubble
-      }
-    }
+    every i in 0..j { crossing_comes_before(crossings[i], crossings[j]) }
   }
+}
+
+spec fn crossing_comes_before(a: Crossing, b: Crossing) -> Bool {
+  if a.curve == b.curve { a.index < b.index } else { a.curve is :bubble }
 }
 
 spec fn is_range_of(range: PressureRange, chart: Table) -> Bool {

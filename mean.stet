@@ -91,9 +91,9 @@ fn Blend.step_for(self, chart: Table, mean: F32) -> PressureRange {
   proof shared_range_is_wide(self)
 
   inner = chart.pressures[1..chart.size() - 1]
-  step = inner.partition_point(entry => @comes_before(entry.to_f32(), mean))
-  prove if step > 0 { @comes_before(inner[step - 1].to_f32(), mean) }
-  prove if step < inner.size { not @comes_before(inner[step].to_f32(), mean) }
+  step = inner.partition_point(entry => @has_yet_to_pass(entry.to_f32(), mean))
+  prove if step > 0 { @has_yet_to_pass(inner[step - 1].to_f32(), mean) }
+  prove if step < inner.size { not @has_yet_to_pass(inner[step].to_f32(), mean) }
   prove if step > 0 { is_before(self, chart.pressures[step].to_f32(), mean) }
   prove if step < inner.size {
     not is_before(self, chart.pressures[step + 1].to_f32(), mean)
@@ -103,7 +103,7 @@ fn Blend.step_for(self, chart: Table, mean: F32) -> PressureRange {
 }
 
 // Whether the mean temperature has yet to pass `mean` at this pressure, which needn't be shared.
-fn Blend.comes_before(self, pressure: F32, mean: F32) -> Bool {
+fn Blend.has_yet_to_pass(self, pressure: F32, mean: F32) -> Bool {
   claim result == is_before(self, pressure, mean)
   claim never panics
   claim terminates

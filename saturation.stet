@@ -53,14 +53,14 @@ pub fn Table.new(points: [Point]) -> Table fails Refusal {
   claim (fails :too_few_points(_)) == (points.size < 2)
   claim if fails :too_few_points(count) { count == points.size }
   claim if fails :flawed(named) {
-    names_every_fault(named, :pressure, given_pressures)
-      and names_every_fault(named, :temperature, given_temperatures)
+    names_every_flaw(named, :pressure, given_pressures)
+      and names_every_flaw(named, :temperature, given_temperatures)
   }
 
   claim if fails :flawed(named) {
-    not named.is_empty() and is_in_order(named) and every flaw in named {
-      is_true_of(flaw, :pressure, given_pressures)
-        or is_true_of(flaw, :temperature, given_temperatures)
+    not named.is_empty() and flaws_are_in_order(named) and every flaw in named {
+      is_true_flaw(flaw, :pressure, given_pressures)
+        or is_true_flaw(flaw, :temperature, given_temperatures)
     }
   }
 

@@ -21,14 +21,14 @@ pub type Refusal = too_few_points(Int) | flawed(List<Flaw>)
 // Returns all that keeps `values` from rising strictly in half precision.
 fn find_flaws(quantity: Quantity, values: [F32]) -> List<Flaw> {
   claim result.is_empty() == survives_rounding(values)
-  claim every flaw in result { is_true_of(flaw, quantity, values) }
-  claim names_every_fault(result, quantity, values)
-  claim is_in_order(result)
+  claim every flaw in result { is_true_flaw(flaw, quantity, values) }
+  claim names_every_flaw(result, quantity, values)
+  claim flaws_are_in_order(result)
 
   var flaws = List<Flaw>()
   for index in 0..values.size {
     // Stating this makes the proof much quicker.
-    invariant every i in 0..index { is_sound_at(values, i) or is_named(flaws, quantity, i) }
+    invariant every i in 0..index { is_sound_at(values, i) or names_flaw_at(flaws, quantity, i) }
     invariant every flaw in flaws { quantity_of(flaw) == quantity and blamed(flaw) < index }
 
     if flaw_at(quantity, values, index) is some(flaw) { flaws.push(flaw) }
@@ -42,7 +42,9 @@ fn flaw_at(quantity: Quantity, values: [F32], index: Int) -> Flaw? {
   require 0 <= index < values.size
 
   claim (result is none) == is_sound_at(values, index)
-  claim if result is some(flaw) { blamed(flaw) == index and is_true_of(flaw, quantity, values) }
+  claim if result is some(flaw) {
+    blamed(flaw) == index and is_true_flaw(flaw, quantity, values)
+  }
 
   entry = Entry { index, value: values[index] }
   if not fits(entry.value) { return :does_not_fit(quantity, entry) }

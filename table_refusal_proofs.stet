@@ -31,26 +31,26 @@ spec fn quantity_of(flaw: Flaw) -> Quantity {
   }
 }
 
-spec fn names_every_fault(flaws: [Flaw], quantity: Quantity, values: [F32]) -> Bool {
-  every i in 0..values.size { is_sound_at(values, i) or is_named(flaws, quantity, i) }
+spec fn names_every_flaw(flaws: [Flaw], quantity: Quantity, values: [F32]) -> Bool {
+  every i in 0..values.size { is_sound_at(values, i) or names_flaw_at(flaws, quantity, i) }
 }
 
-spec fn is_named(flaws: [Flaw], quantity: Quantity, i: Int) -> Bool {
+spec fn names_flaw_at(flaws: [Flaw], quantity: Quantity, i: Int) -> Bool {
   any flaw in flaws { quantity_of(flaw) == quantity and blamed(flaw) == i }
 }
 
 // The order is strict, so no flaw is given twice.
-spec fn is_in_order(flaws: [Flaw]) -> Bool {
+spec fn flaws_are_in_order(flaws: [Flaw]) -> Bool {
   every j in 0..flaws.size {
-    every i in 0..j { comes_before(flaws[i], flaws[j]) }
+    every i in 0..j { flaw_comes_before(flaws[i], flaws[j]) }
   }
 }
 
-spec fn comes_before(a: Flaw, b: Flaw) -> Bool {
+spec fn flaw_comes_before(a: Flaw, b: Flaw) -> Bool {
   if quantity_of(a) == quantity_of(b) { blamed(a) < blamed(b) } else { quantity_of(a) is :pressure }
 }
 
-spec fn is_true_of(flaw: Flaw, quantity: Quantity, values: [F32]) -> Bool {
+spec fn is_true_flaw(flaw: Flaw, quantity: Quantity, values: [F32]) -> Bool {
   match flaw {
     :does_not_fit(named, entry) =>
       named == quantity and is_from(entry, values) and not is_in_reach(entry.value)
