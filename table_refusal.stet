@@ -64,14 +64,11 @@ Flaw is Shown {
     match self {
       :does_not_fit(quantity, entry) =>
         "the {quantity} of point {entry.index} ({entry.value}) doesn't fit in half precision"
-      :not_rising(quantity, a, b) => "{name_pair(quantity, a, b)} don't rise"
-      :merged(quantity, a, b) => "{name_pair(quantity, a, b)} both round to {rounded(b.value)}"
+      :not_rising(quantity, a, b) => "{name_points(quantity, a, "and", b)} don't rise"
+      :merged(quantity, a, b) =>
+        "{name_points(quantity, a, "and", b)} both round to {rounded(b.value)}"
     }
   }
-}
-
-fn name_pair(quantity: Quantity, a: Entry, b: Entry) -> Text {
-  "the {quantity}s of points {a.index} and {b.index} ({a.value} and {b.value})"
 }
 
 Refusal is Shown {
@@ -83,29 +80,38 @@ Refusal is Shown {
   }
 }
 
-// Gives each flaw a phrase, except that two or more pairs in a row that don't rise share one.
+// Gives one phrase to each run, and one to each flaw that isn't in a run.
 fn phrases_for(flaws: [Flaw]) -> List<Text> {
-  var phrases = List<Text>(), run_start: Entry? = none
-  for index, flaw in flaws {
-    :not_rising(quantity, a, b) = flaw else {
-      phrases.push("{flaw}")
-      continue
-    }
-
-    if flaws.get(index + 1) is some(:not_rising(next_quantity, next, _))
-        and next_quantity == quantity
-        and next.index == b.index {
-      if run_start is none { run_start = a }
-    } else if run_start.take() is some(first) {
-      phrases.push("{name_run(quantity, first, b)} never rise")
-    } else {
-      phrases.push("{flaw}")
+  var phrases = List<Text>(), start = 0
+  for end in 1..=flaws.size {
+    if end == flaws.size or not are_in_one_run(flaws[end - 1], flaws[end]) {
+      phrases.push(phrase_for(flaws[start..end]))
+      start = end
     }
   }
 
   phrases
 }
 
-fn name_run(quantity: Quantity, first: Entry, last: Entry) -> Text {
-  "the {quantity}s of points {first.index} to {last.index} ({first.value} to {last.value})"
+// A run is two or more pairs in a row that don't rise in the same quantity.
+fn are_in_one_run(flaw: Flaw, next: Flaw) -> Bool {
+  flaw is :not_rising(quantity, _, end)
+    and next is :not_rising(next_quantity, next_start, _)
+    and next_quantity == quantity
+    and next_start.index == end.index
+}
+
+// Words a whole run, or a single flaw.
+fn phrase_for(flaws: [Flaw]) -> Text {
+  require not flaws.is_empty()
+
+  if flaws is [:not_rising(quantity, first, _), .., :not_rising(_, _, last)] {
+    "{name_points(quantity, first, "to", last)} never rise"
+  } else {
+    flaws[0].text()
+  }
+}
+
+fn name_points(quantity: Quantity, a: Entry, joiner: Str, b: Entry) -> Text {
+  "the {quantity}s of points {a.index} {joiner} {b.index} ({a.value} {joiner} {b.value})"
 }
