@@ -153,11 +153,7 @@ pub fn Blend.superheat(self, pressure: F32, line_temperature: F32) -> Answer {
   claim never panics
   claim terminates
 
-  if not line_temperature.is_finite() { return :not_a_number }
-  match @temperature_at(:dew, pressure) {
-    :in_range(dew) => :in_range(degrees_above(dew, line_temperature))
-    outside => outside
-  }
+  measure_line(:superheat, line_temperature, () => @temperature_at(:dew, pressure))
 }
 
 // How far a liquid line is below the bubble temperature. It's negative if the line is above it.
@@ -177,11 +173,7 @@ pub fn Blend.subcooling(self, pressure: F32, line_temperature: F32) -> Answer {
   claim never panics
   claim terminates
 
-  if not line_temperature.is_finite() { return :not_a_number }
-  match @temperature_at(:bubble, pressure) {
-    :in_range(bubble) => :in_range(degrees_below(bubble, line_temperature))
-    outside => outside
-  }
+  measure_line(:subcooling, line_temperature, () => @temperature_at(:bubble, pressure))
 }
 
 // The dew temperature less the bubble temperature, at a pressure that both curves cover.

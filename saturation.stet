@@ -7,7 +7,7 @@ pub module
 
 // Each type that a caller meets is declared in a part. A wrapper for Python or Rust can't export an
 // alias of a type from a private module.
-part answer, laws, table_refusal, table_refusal_proofs
+part answer, degrees, laws, table_refusal, table_refusal_proofs
 part blend, blend_laws, blend_proofs, blend_refusal, blend_refusal_proofs, mean, mean_proofs
 part shift, shift_laws, shift_refusal
 
@@ -154,11 +154,7 @@ pub fn Table.superheat(self, pressure: F32, line_temperature: F32) -> Answer {
   claim never panics
   claim terminates
 
-  if not line_temperature.is_finite() { return :not_a_number }
-  match @temperature_at(pressure) {
-    :in_range(saturation) => :in_range(degrees_above(saturation, line_temperature))
-    outside => outside
-  }
+  measure_line(:superheat, line_temperature, () => @temperature_at(pressure))
 }
 
 // How far a liquid line is below the saturation temperature at its pressure. It's negative if the
@@ -179,29 +175,5 @@ pub fn Table.subcooling(self, pressure: F32, line_temperature: F32) -> Answer {
   claim never panics
   claim terminates
 
-  if not line_temperature.is_finite() { return :not_a_number }
-  match @temperature_at(pressure) {
-    :in_range(saturation) => :in_range(degrees_below(saturation, line_temperature))
-    outside => outside
-  }
-}
-
-// -0 less 0 is -0, which a meter would show with its sign. These two avoid that by settling the
-// sign of a line at zero, which takes no time, since it needn't wait for the lookup.
-fn degrees_above(saturation: F32, line: F32) -> F32 {
-  proved require -65_504.0 <= saturation <= 65_504.0 and line.is_finite()
-
-  claim result == line - saturation
-  claim result.is_finite() and not identical(result, -0.0)
-
-  (line + 0.0) - saturation
-}
-
-fn degrees_below(saturation: F32, line: F32) -> F32 {
-  proved require -65_504.0 <= saturation <= 65_504.0 and line.is_finite()
-
-  claim result == saturation - line
-  claim result.is_finite() and not identical(result, -0.0)
-
-  saturation - -(0.0 - line)
+  measure_line(:subcooling, line_temperature, () => @temperature_at(pressure))
 }
