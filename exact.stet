@@ -3,14 +3,12 @@
 // A table's lookup, `look_up_in_floats` in column.stet, rounds at each operation. So two curves
 // that touch could give answers in the wrong order. Here an answer is rounded from the exact line,
 // and rounding keeps any order.
-//
-// No proof of the code may lean on `half_is_whole`, which is for the laws alone. That lemma tries
-// every half, and every program that imports the package would have to repeat it to be released.
 
 part error_proofs, exact_proofs, fraction_proofs, side_proofs
 
 import half { F16 }
 import ./column { fraction_of, is_column, is_read_from, rises_throughout, step_of }
+import ./every_half { at_bits, row_has }
 import ./halves { halves_make_wide_steps, is_wide_step }
 import ./saturation { Answer }
 

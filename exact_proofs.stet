@@ -82,13 +82,11 @@ spec fn is_whole(value: F32) -> Bool {
 }
 
 spec fn is_whole_if_finite(bits: Int) -> Bool {
-  value = if 0 <= bits <= 0xffff { F16.from_bits(u16(bits)).to_f32() } else { 0.0 }
-  not (-65_504.0 <= value <= 65_504.0) or is_whole(value)
+  not (-65_504.0 <= at_bits(bits) <= 65_504.0) or is_whole(at_bits(bits))
 }
 
-// As in halves.stet, the prover tries all 65,536 halves.
 proof fn row_is_whole(high_byte: u8) {
-  claim every low_byte in 0..256 { is_whole_if_finite(256 * high_byte + low_byte) }
+  claim row_has(is_whole_if_finite, high_byte) by { cases high_byte }
 }
 
 proof fn pattern_is_whole(bits: Int) {

@@ -2,6 +2,7 @@
 // limits the error of a lookup. Only proofs use any of this.
 
 import half { F16 }
+import ./every_half { at_bits, row_has }
 
 // std says nothing to a proof about rounding a number beyond the largest half.
 pub spec fn is_near(held: F32, given: F32) -> Bool {
@@ -60,15 +61,23 @@ spec fn bits_of_rank(rank: Int) -> Int {
 
 spec fn at_rank(rank: Int) -> F32 { at_bits(bits_of_rank(rank)) }
 
-spec fn at_bits(bits: Int) -> F32 {
-  if 0 <= bits <= 0xffff { F16.from_bits(u16(bits)).to_f32() } else { 0.0 }
-}
-
 // A pattern isn't finite, or else its rank gives its value.
 spec fn is_ranked(bits: Int) -> Bool {
   rank = rank_of_bits(bits)
   not (-65_504.0 <= at_bits(bits) <= 65_504.0)
     or (-top_rank <= rank <= top_rank and at_bits(bits) == at_rank(rank))
+}
+
+proof fn row_is_ranked(high_byte: u8) {
+  claim row_has(is_ranked, high_byte) by { cases high_byte }
+}
+
+proof fn pattern_is_ranked(bits: Int) {
+  require 0 <= bits <= 0xffff
+
+  claim is_ranked(bits)
+
+  row_is_ranked(u8(bits / 256))
 }
 
 // A pattern that has a next half up is apart from it.
@@ -77,22 +86,15 @@ spec fn is_spaced(bits: Int) -> Bool {
   not (-top_rank <= rank < top_rank) or is_apart(at_rank(rank), at_rank(rank + 1))
 }
 
-// The prover has no formula for a half's value, but it can work one out. So it tries all 65,536.
-// Keep these two lemmas apart. An importer's prover repeats them, and can't prove them as one.
-proof fn row_is_ranked(high_byte: u8) {
-  claim every low_byte in 0..256 { is_ranked(256 * high_byte + low_byte) }
-}
-
 proof fn row_is_spaced(high_byte: u8) {
-  claim every low_byte in 0..256 { is_spaced(256 * high_byte + low_byte) }
+  claim row_has(is_spaced, high_byte) by { cases high_byte }
 }
 
 proof fn pattern_is_spaced(bits: Int) {
   require 0 <= bits <= 0xffff
 
-  claim is_ranked(bits) and is_spaced(bits)
+  claim is_spaced(bits)
 
-  row_is_ranked(u8(bits / 256))
   row_is_spaced(u8(bits / 256))
 }
 
@@ -101,7 +103,7 @@ proof fn has_its_rank(number: F16) {
 
   claim rank_of(number).abs() <= top_rank and number.to_f32() == at_rank(rank_of(number))
 
-  pattern_is_spaced(Int(number.bits()))
+  pattern_is_ranked(Int(number.bits()))
 }
 
 proof fn next_is_apart(rank: Int) {
@@ -124,41 +126,27 @@ proof fn ranks_rise(low: Int, high: Int) {
   }
 }
 
-// This also tries every half, so it's for the laws alone.
+// A pattern is an infinity or a NaN, or else it rounds to itself.
+spec fn is_kept(bits: Int) -> Bool {
+  (bits % sign_bit) > top_rank or Int(F16.from_f32(at_bits(bits)).bits()) == bits
+}
+
+proof fn row_is_kept(high_byte: u8) {
+  claim row_has(is_kept, high_byte) by { cases high_byte }
+}
+
+proof fn pattern_is_kept(bits: Int) {
+  require 0 <= bits <= 0xffff
+
+  claim is_kept(bits)
+
+  row_is_kept(u8(bits / 256))
+}
+
 pub proof fn rounding_keeps_a_half(number: F16) {
   require -65_504.0 <= number.to_f32() <= 65_504.0
 
   claim identical(F16.from_f32(number.to_f32()), number)
 
   pattern_is_kept(Int(number.bits()))
-}
-
-proof fn pattern_is_kept(bits: Int) {
-  require 0 <= bits <= 0xffff
-
-  claim is_kept(u16(bits))
-
-  row_is_kept(u8(bits / 256))
-}
-
-proof fn row_is_kept(high_byte: u8) {
-  claim is_row_kept(high_byte) by { cases high_byte }
-}
-
-// This is ordinary code, because the prover gets stuck on the same `every` without the loop.
-fn is_row_kept(high_byte: u8) -> Bool {
-  claim if result {
-    every low_byte in 0..256 { is_kept(u16(256 * high_byte + low_byte)) }
-  }
-
-  for low_byte in 0..256 {
-    if not is_kept(u16(256 * Int(high_byte) + low_byte)) { return false }
-  }
-
-  true
-}
-
-// A pattern is an infinity or a NaN, or else it rounds to itself.
-fn is_kept(bits: u16) -> Bool {
-  (bits % 0x8000) >= 0x7c00 or F16.from_f32(F16.from_bits(bits).to_f32()).bits() == bits
 }
