@@ -4,7 +4,7 @@
 // that touch could give answers in the wrong order. Here an answer is rounded from the exact line,
 // and rounding keeps any order.
 
-part error_proofs, exact_proofs, fraction_proofs, side_proofs
+part exact_proofs, fraction_proofs, halfway_proofs, side_proofs
 
 import half { F16 }
 import ./column { fraction_of, is_column, is_read_from, rises_throughout, step_of }

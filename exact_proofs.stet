@@ -2,6 +2,9 @@
 
 part of exact
 
+// The ticks in a unit, 2^46. The proofs don't use the code's constant, so that a slip there fails.
+const scale = 70_368_744_177_664.0
+
 pub const most_ticks = 65_504 << 46
 
 pub spec fn are_columns(from: [F16], to: [F16]) -> Bool {
@@ -21,11 +24,11 @@ pub spec fn holds(entries: [F16], step: Int, x: F32) -> Bool {
 spec fn in_ticks(value: F32) -> Int {
   claim -most_ticks <= result <= most_ticks
 
-  if -65_504.0 <= value <= 65_504.0 { Int(F64(value) * 70_368_744_177_664.0) } else { 0 }
+  if -65_504.0 <= value <= 65_504.0 { Int(F64(value) * scale) } else { 0 }
 }
 
 pub spec fn in_units(count: Int) -> F32 {
-  if -most_ticks <= count <= most_ticks { F32(F64(count) / 70_368_744_177_664.0) } else { 0.0 }
+  if -most_ticks <= count <= most_ticks { F32(F64(count) / scale) } else { 0.0 }
 }
 
 spec fn tick_at(entries: [F16], i: Int) -> Int {
@@ -78,7 +81,7 @@ pub spec fn is_answer_for(from: [F16], to: [F16], x: F32, answer: Answer) -> Boo
 
 // Ticks lose nothing of this number.
 spec fn is_whole(value: F32) -> Bool {
-  F64(in_ticks(value)) == F64(value) * 70_368_744_177_664.0 and in_units(in_ticks(value)) == value
+  F64(in_ticks(value)) == F64(value) * scale and in_units(in_ticks(value)) == value
 }
 
 spec fn is_whole_if_finite(bits: Int) -> Bool {
@@ -110,13 +113,27 @@ proof fn ticks_keep_order(a: F32, b: F32) {
 
   claim -most_ticks <= in_ticks(a) <= in_ticks(b) <= most_ticks
 
-  prove F64(a) * 70_368_744_177_664.0 <= F64(b) * 70_368_744_177_664.0
+  prove F64(a) * scale <= F64(b) * scale
 }
 
 pub proof fn units_keep_order(a: Int, b: Int) {
   require -most_ticks <= a <= b <= most_ticks
 
   claim -65_504.0 <= in_units(a) <= in_units(b) <= 65_504.0
+}
+
+// The value is `exact`, but for rounding to an F32. That moves it by 2^-24 of itself at most, which
+// is just under 5.962e-8.
+spec fn is_rounded(value: F64, exact: F64) -> Bool {
+  value.abs() <= 65_504.0
+    and exact.abs() <= 1e5
+    and (value - exact).abs() <= value.abs() * 5.962e-8 + 1e-16
+}
+
+proof fn units_are_rounded(count: Int) {
+  require -most_ticks <= count <= most_ticks
+
+  claim is_rounded(in_units(count), F64(count) / scale)
 }
 
 proof fn step_never_falls(entries: [F16], step: Int) {

@@ -11,22 +11,22 @@ spec fn ratio(numerator: Int, denominator: Int) -> F64 {
   }
 }
 
-// The ratio that's left once its first binary digit is taken off.
-spec fn is_shifted(before: F64, digit: F64, after: F64) -> Bool {
+// `after` is the ratio that's left once the first binary digit is taken off `before`.
+spec fn drops_digit(before: F64, digit: F64, after: F64) -> Bool {
   0.0 <= before <= 1.0001
     and 0.0 <= after <= 1.0001
     and (before - (after + digit) / 2.0).abs() <= 1e-14
 }
 
-proof fn ratio_shifts(numerator: Int, denominator: Int) {
+proof fn ratio_drops_digit(numerator: Int, denominator: Int) {
   require 0 <= numerator <= denominator, 1 <= denominator <= 2 * most_ticks
 
   claim if 2 * numerator <= denominator {
-    is_shifted(ratio(numerator, denominator), 0.0, ratio(2 * numerator, denominator))
+    drops_digit(ratio(numerator, denominator), 0.0, ratio(2 * numerator, denominator))
   }
 
   claim if 2 * numerator > denominator {
-    is_shifted(ratio(numerator, denominator), 1.0, ratio(2 * numerator - denominator, denominator))
+    drops_digit(ratio(numerator, denominator), 1.0, ratio(2 * numerator - denominator, denominator))
   }
 
   claim if 2 * numerator <= denominator {
@@ -73,11 +73,11 @@ proof fn line_keeps_ratio(x0: Int, x1: Int, y0: Int, y1: Int, x: Int) {
   claim (ratio(line(x0, x1, y0, y1, x) - y0, y1 - y0) - ratio(x - x0, x1 - x0)).abs() <= 3.61e-7
 
   (run, width, rise, height) = (x - x0, x1 - x0, line(x0, x1, y0, y1, x) - y0, y1 - y0)
-  ratio_shifts(run, width)
-  ratio_shifts(rise, height)
+  ratio_drops_digit(run, width)
+  ratio_drops_digit(rise, height)
   ratios_keep_order(rise, height, run, width, 2)
   if rise < height {
-    ratio_shifts(rise + 1, height)
+    ratio_drops_digit(rise + 1, height)
     one_tick_is_small(rise, height)
     ratios_keep_order(run, width, rise + 1, height, 2)
   } else {
@@ -277,8 +277,8 @@ pub proof fn reading_keeps_fraction(from: [F16], to: [F16], step: Int, x: F32) {
   line_keeps_ratio(in_step.x0, in_step.x1, in_step.y0, in_step.y1, in_ticks(x))
   column.fraction_is_inside(x0, x1, x)
   column.fraction_is_inside(y0, y1, y)
-  ratio_shifts(in_ticks(x) - in_step.x0, in_step.x1 - in_step.x0)
-  ratio_shifts(count - in_step.y0, in_step.y1 - in_step.y0)
+  ratio_drops_digit(in_ticks(x) - in_step.x0, in_step.x1 - in_step.x0)
+  ratio_drops_digit(count - in_step.y0, in_step.y1 - in_step.y0)
   fractions_are_near(
     fraction_of(x0, x1, x),
     ratio(in_ticks(x) - in_step.x0, in_step.x1 - in_step.x0),

@@ -1,21 +1,7 @@
-// Limits the error of an exact lookup, once it's rounded to an F32. None of this is compiled.
+// Proves that a blend's mean temperature is halfway between its two temperatures, but for rounding.
+// None of this is compiled.
 
 part of exact
-
-const scale = 70_368_744_177_664.0
-
-// The value is `exact`, but for rounding to an F32.
-spec fn is_rounded(value: F64, exact: F64) -> Bool {
-  value.abs() <= 65_504.0
-    and exact.abs() <= 1e5
-    and (value - exact).abs() <= value.abs() * 5.962e-8 + 1e-16
-}
-
-proof fn units_are_rounded(count: Int) {
-  require -most_ticks <= count <= most_ticks
-
-  claim is_rounded(in_units(count), F64(count) / scale)
-}
 
 // Each of the three numbers was rounded, so this allows for that.
 pub spec fn is_halfway(low: F64, middle: F64, high: F64) -> Bool {
@@ -54,8 +40,8 @@ proof fn midpoint_is_near(a: Int, b: Int) {
   claim is_near_midpoint(F64(a) / scale, F64((a + b) / 2) / scale, F64(b) / scale)
 
   sum_is_near(a, b)
-  half_is_near(a + b)
-  half_of_sum_is_near(F64(a) / scale, F64((a + b) / 2) / scale, F64(b) / scale, F64(a + b) / scale)
+  halving_is_near(a + b)
+  halved_sum_is_near(F64(a) / scale, F64((a + b) / 2) / scale, F64(b) / scale, F64(a + b) / scale)
 }
 
 proof fn sum_is_near(a: Int, b: Int) {
@@ -68,7 +54,7 @@ proof fn sum_is_near(a: Int, b: Int) {
   claim x.abs() <= 1e5 and y.abs() <= 1e5
 }
 
-proof fn half_is_near(sum: Int) {
+proof fn halving_is_near(sum: Int) {
   require -2 * most_ticks <= sum <= 2 * most_ticks
 
   spec x = F64(sum) / scale
@@ -77,7 +63,7 @@ proof fn half_is_near(sum: Int) {
   claim x.abs() <= 2e5 and (F64(sum / 2) / scale).abs() <= 1e5
 }
 
-proof fn half_of_sum_is_near(a: F64, m: F64, b: F64, sum: F64) {
+proof fn halved_sum_is_near(a: F64, m: F64, b: F64, sum: F64) {
   require a.abs() <= 1e5, m.abs() <= 1e5, b.abs() <= 1e5, sum.abs() <= 2e5
   require (sum - (a + b)).abs() <= 1e-14 * (a.abs() + b.abs()) + 1e-16
   require (m - sum / 2.0).abs() <= 1e-14 * sum.abs() + 1.5e-14
