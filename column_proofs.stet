@@ -92,10 +92,15 @@ pub proof fn reading_never_falls(from: [F16], to: [F16], a: F32, ya: F32, b: F32
 // How far `x` is along a step, from 0 at its low end to 1 at its high end.
 pub spec fn fraction_of(low: F32, high: F32, x: F32) -> F32 { (x - low) / (high - low) }
 
+// How much the fractions of a lookup's input and its answer can differ. Nearly all of that is from
+// rounding the answer to an F32, by 2^-24 of a number that may be 2,050 times as large as its step.
+// It's a little under the laws' 1/8,000, which leaves room to use it twice for their 1/4,000.
+pub const fraction_limit: F32 = 1.24e-4
+
 proof fn scaling_keeps_fraction(y0: F32, y1: F32, t: F32) {
   require is_wide_step(y0, y1), 0.0 <= t <= 1.0
 
-  claim (fraction_of(y0, y1, min(y0 + t * (y1 - y0), y1)) - t).abs() <= 1.24e-4
+  claim (fraction_of(y0, y1, min(y0 + t * (y1 - y0), y1)) - t).abs() <= fraction_limit
 
   prove y0 <= min(y0 + t * (y1 - y0), y1) <= y1
 }
@@ -107,8 +112,7 @@ pub proof fn fraction_is_inside(x0: F32, x1: F32, x: F32) {
   claim if x == x1 { fraction_of(x0, x1, x) == 1.0 }
 }
 
-// The answer is as far along its step as the input is. The limit is a little under 1/8,000, which
-// leaves room to use it twice for a round trip.
+// The answer is as far along its step as the input is.
 pub proof fn reading_keeps_fraction(from: [F16], to: [F16], step: Int, x: F32, y: F32) {
   require is_column(from), is_column(to), 0 <= step < from.size - 1
   require is_read_from(from, to, x, :in_range(y)), is_on_line(from, to, x, y)
@@ -117,7 +121,7 @@ pub proof fn reading_keeps_fraction(from: [F16], to: [F16], step: Int, x: F32, y
   claim (
     fraction_of(to[step].to_f32(), to[step + 1].to_f32(), y)
       - fraction_of(from[step].to_f32(), from[step + 1].to_f32(), x)
-  ).abs() <= 1.24e-4
+  ).abs() <= fraction_limit
 
   (x0, x1) = (from[step].to_f32(), from[step + 1].to_f32())
   (y0, y1) = (to[step].to_f32(), to[step + 1].to_f32())
@@ -133,7 +137,7 @@ proof fn line_keeps_fraction(x0: F32, x1: F32, y0: F32, y1: F32, x: F32, y: F32)
   require is_wide_step(x0, x1), is_wide_step(y0, y1), x0 <= x <= x1
   require if x < x1 { y == line(x0, x1, y0, y1, x) } else { y == y1 }
 
-  claim (fraction_of(y0, y1, y) - fraction_of(x0, x1, x)).abs() <= 1.24e-4
+  claim (fraction_of(y0, y1, y) - fraction_of(x0, x1, x)).abs() <= fraction_limit
 
   fraction_is_inside(x0, x1, x)
   if x < x1 {
@@ -145,8 +149,8 @@ proof fn line_keeps_fraction(x0: F32, x1: F32, y0: F32, y1: F32, x: F32, y: F32)
 
 pub proof fn near_fractions_are_near(x0: F32, x1: F32, start: F32, between: F32, end: F32) {
   require is_wide_step(x0, x1), x0 <= start <= x1, x0 <= end <= x1
-  require (between - fraction_of(x0, x1, start)).abs() <= 1.24e-4
-  require (fraction_of(x0, x1, end) - between).abs() <= 1.24e-4
+  require (between - fraction_of(x0, x1, start)).abs() <= fraction_limit
+  require (fraction_of(x0, x1, end) - between).abs() <= fraction_limit
   require 0.0 <= between <= 1.0
 
   claim (end - start).abs() <= (x1 - x0) / 4000.0

@@ -7,7 +7,7 @@
 part exact_proofs, fraction_proofs, halfway_proofs, side_proofs
 
 import half { F16 }
-import ./column { fraction_of, is_column, is_read_from, rises_throughout, step_of }
+import ./column { fraction_limit, fraction_of, is_column, is_read_from, rises_throughout, step_of }
 import ./every_half { at_bits, row_has }
 import ./halves { halves_make_wide_steps, is_wide_step }
 import ./saturation { Answer }

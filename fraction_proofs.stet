@@ -1,7 +1,41 @@
-// Proves that an exact lookup is as near its straight line as a table's is. None of this is
+// Limits the error of a blend's lookup, to the same `fraction_limit` as a table's. None of this is
 // compiled.
+//
+// The limit is on the gap between two fractions: how far the input is along its step, and how far
+// the answer is along its own. The proof crosses that gap in three hops, by way of the same two
+// fractions as ratios of ticks. Each error here is a share of a step, and is rounded up.
+//
+//   From the input's fraction to its ratio     input_error    7e-7       fraction_is_ratio
+//   From that ratio to the answer's            line_error     3.61e-7    line_keeps_ratio
+//   From the answer's ratio to its fraction    answer_error   1.227e-4   fraction_is_ratio
+//
+// `fractions_are_near` adds those up to 1.2377e-4, which is under the limit of 1.24e-4.
 
 part of exact
+
+// A step is at least 4e-8 wide, by `is_wide_step`, and that's over 2,814,000 ticks.
+const fewest_ticks = 2_800_000
+
+// One tick of so narrow a step, which is 1 / fewest_ticks.
+const one_tick = 3.6e-7
+
+// The line is rounded down to a whole tick, and comparing two ratios loses 2e-12 more.
+const line_error = 3.61e-7
+
+// A fraction is worked out in F32s, so its two differences and their quotient are each rounded.
+const division_error = 3e-7
+
+// An input is cut to a whole tick, which moves it by under 1.5e-14, in a step of at least 4e-8.
+const truncation_error = 3.8e-7
+
+// An answer is rounded to an F32, which moves it by 5.962e-8 of itself at most. It may be 2,050
+// times as large as its step, by `is_wide_step`. This is nearly all of the limit.
+const rounding_error = 1.223e-4
+
+// These are division_error plus truncation_error, and division_error plus rounding_error. Each
+// leaves a little over for the proof's own arithmetic in F64s.
+const input_error = 7e-7
+const answer_error = 1.227e-4
 
 spec fn ratio(numerator: Int, denominator: Int) -> F64 {
   if 0 <= numerator <= denominator and 1 <= denominator <= 2 * most_ticks {
@@ -55,22 +89,23 @@ proof fn ratios_keep_order(a: Int, b: Int, c: Int, d: Int, slack: Int) {
 }
 
 proof fn one_tick_is_small(numerator: Int, denominator: Int) {
-  require 0 <= numerator < denominator, 2_800_000 <= denominator <= 2 * most_ticks
+  require 0 <= numerator < denominator, fewest_ticks <= denominator <= 2 * most_ticks
 
-  claim ratio(numerator + 1, denominator) - ratio(numerator, denominator) <= 3.6e-7
+  claim ratio(numerator + 1, denominator) - ratio(numerator, denominator) <= one_tick
 }
 
 proof fn squeezed_is_near(low: F64, x: F64, high: F64) {
   require 0.0 <= low <= 1.0001, 0.0 <= x <= 1.0001, 0.0 <= high <= 1.0001
-  require low - x <= F64(2) * 1e-12, x - high <= F64(2) * 1e-12, high - low <= 3.6e-7
+  require low - x <= F64(2) * 1e-12, x - high <= F64(2) * 1e-12, high - low <= one_tick
 
-  claim (low - x).abs() <= 3.61e-7
+  claim (low - x).abs() <= line_error
 }
 
+// The middle hop.
 proof fn line_keeps_ratio(x0: Int, x1: Int, y0: Int, y1: Int, x: Int) {
-  require x0 <= x <= x1, 1 <= x1 - x0 <= 2 * most_ticks, 2_800_000 <= y1 - y0 <= 2 * most_ticks
+  require x0 <= x <= x1, 1 <= x1 - x0 <= 2 * most_ticks, fewest_ticks <= y1 - y0 <= 2 * most_ticks
 
-  claim (ratio(line(x0, x1, y0, y1, x) - y0, y1 - y0) - ratio(x - x0, x1 - x0)).abs() <= 3.61e-7
+  claim (ratio(line(x0, x1, y0, y1, x) - y0, y1 - y0) - ratio(x - x0, x1 - x0)).abs() <= line_error
 
   (run, width, rise, height) = (x - x0, x1 - x0, line(x0, x1, y0, y1, x) - y0, y1 - y0)
   ratio_drops_digit(run, width)
@@ -97,7 +132,7 @@ spec fn is_whole_step(low: F32, high: F32, first: Int, last: Int) -> Bool {
 proof fn step_has_many_ticks(low: F32, high: F32, first: Int, last: Int) {
   require is_whole_step(low, high, first, last)
 
-  claim last - first >= 2_800_000
+  claim last - first >= fewest_ticks
 }
 
 // The same limits as `is_wide_step`, for a number in the step, in F64.
@@ -122,7 +157,7 @@ proof fn quotient_is_near(a: F32, b: F32, run: F64, width: F64) {
   require 0.0 <= a <= b, 4e-8 <= b <= 2e5, 0.0 <= run <= width, 3.99e-8 <= width <= 2e5
   require (F64(a) - run).abs() <= 6e-8 * width, (F64(b) - width).abs() <= 6e-8 * width
 
-  claim (F64(a / b) - run / width).abs() <= 3e-7
+  claim (F64(a / b) - run / width).abs() <= division_error
 }
 
 // The number is within a tick of `count`, as an input is.
@@ -144,8 +179,8 @@ proof fn run_is_near(low: F64, x: F64, width: F64, first: Int, count: Int) {
   spec miss = (F64(count - first) - (x - low) * scale).abs()
 
   claim if F64(count) == x * scale { miss <= 1e-10 * width * scale }
-  claim if is_truncated(x, count) { miss <= 3.8e-7 * width * scale }
-  claim if is_rounded(x, F64(count) / scale) { miss <= 1.223e-4 * width * scale }
+  claim if is_truncated(x, count) { miss <= truncation_error * width * scale }
+  claim if is_rounded(x, F64(count) / scale) { miss <= rounding_error * width * scale }
 }
 
 proof fn scaled_quotient_is_near(
@@ -177,13 +212,14 @@ proof fn floats_keep_order(a: Int, b: Int) {
   claim 0.0 <= F64(a) <= F64(b) and 1.0 <= F64(b) <= 1e19
 }
 
+// The first hop, for an input that was truncated, and the last, for an answer that was rounded.
 proof fn fraction_is_ratio(low: F32, high: F32, x: F32, first: Int, last: Int, count: Int) {
   require is_whole_step(low, high, first, last), low <= x <= high, first <= count <= last
 
   spec miss = (F64(fraction_of(low, high, x)) - ratio(count - first, last - first)).abs()
 
-  claim if is_truncated(x, count) { miss <= 7e-7 }
-  claim if is_rounded(x, F64(count) / scale) { miss <= 1.227e-4 }
+  claim if is_truncated(x, count) { miss <= input_error }
+  claim if is_rounded(x, F64(count) / scale) { miss <= answer_error }
 
   (run, width) = (F64(x) - F64(low), F64(high) - F64(low))
   (numerator, denominator) = (F64(count - first), F64(last - first))
@@ -198,24 +234,24 @@ proof fn fraction_is_ratio(low: F32, high: F32, x: F32, first: Int, last: Int, c
   quotient_is_inside(run, width)
   floats_keep_order(count - first, last - first)
   if is_truncated(x, count) {
-    scaled_quotient_is_near(run, width, numerator, denominator, 3.8e-7)
+    scaled_quotient_is_near(run, width, numerator, denominator, truncation_error)
     misses_add_up(
       fraction_of(low, high, x),
       run / width,
       numerator / denominator,
-      3e-7,
-      3.8e-7 + 1e-9,
+      division_error,
+      truncation_error + 1e-9,
     )
   }
 
   if is_rounded(x, F64(count) / scale) {
-    scaled_quotient_is_near(run, width, numerator, denominator, 1.223e-4)
+    scaled_quotient_is_near(run, width, numerator, denominator, rounding_error)
     misses_add_up(
       fraction_of(low, high, x),
       run / width,
       numerator / denominator,
-      3e-7,
-      1.223e-4 + 1e-9,
+      division_error,
+      rounding_error + 1e-9,
     )
   }
 }
@@ -236,10 +272,11 @@ proof fn fractions_are_near(input: F32, input_ratio: F64, output_ratio: F64, out
     0.0 <= output <= 1.0,
     0.0 <= input_ratio <= 1.0001,
     0.0 <= output_ratio <= 1.0001
-  require (F64(input) - input_ratio).abs() <= 7e-7, (F64(output) - output_ratio).abs() <= 1.227e-4
-  require (output_ratio - input_ratio).abs() <= 3.61e-7
+  require (F64(input) - input_ratio).abs() <= input_error,
+    (F64(output) - output_ratio).abs() <= answer_error
+  require (output_ratio - input_ratio).abs() <= line_error
 
-  claim (output - input).abs() <= 1.24e-4
+  claim (output - input).abs() <= fraction_limit
 }
 
 spec fn fraction_in(entries: [F16], step: Int, x: F32) -> F32 {
@@ -257,7 +294,7 @@ pub proof fn reading_keeps_fraction(from: [F16], to: [F16], step: Int, x: F32) {
   spec y = reading(from, to, x)
 
   claim covers(from, x) and holds(to, step, y)
-  claim (fraction_in(to, step, y) - fraction_in(from, step, x)).abs() <= 1.24e-4
+  claim (fraction_in(to, step, y) - fraction_in(from, step, x)).abs() <= fraction_limit
 
   (x0, x1, y0, y1) =
     (from[step].to_f32(), from[step + 1].to_f32(), to[step].to_f32(), to[step + 1].to_f32())
