@@ -1,4 +1,5 @@
-// Rules that compare several calls. They use only what a caller can see of a blend.
+// Rules that compare several calls. They use only what a caller can see of a blend, along with two
+// formulas on plain numbers that an importer can spell out: `fraction_of` and `is_halfway`.
 
 part of saturation
 
@@ -21,10 +22,29 @@ pub proof fn in_range_means_inside_curve(blend: Blend, curve: Curve, x: F32) {
 
 // As with a table, a value is exact at a point, and stays between the neighboring points elsewhere.
 pub proof fn curve_is_read_between_points(blend: Blend, curve: Curve, x: F32) {
-  spec held = blend.chart(curve)
+  spec first = blend.point(curve, 0)
+  spec last = blend.point(curve, blend.size(curve) - 1)
 
-  claim is_read_from(held.pressures, held.temperatures, x, blend.temperature_at(curve, x))
-  claim is_read_from(held.temperatures, held.pressures, x, blend.pressure_at(curve, x))
+  claim match blend.temperature_at(curve, x) {
+    :not_a_number => x.is_nan()
+    :below_range => x < first.pressure
+    :above_range => x > last.pressure
+    :in_range(found) => first.pressure <= x <= last.pressure and every i in 0..blend.size(curve) {
+      (x < blend.point(curve, i).pressure or found >= blend.point(curve, i).temperature)
+        and (x > blend.point(curve, i).pressure or found <= blend.point(curve, i).temperature)
+    }
+  }
+
+  claim match blend.pressure_at(curve, x) {
+    :not_a_number => x.is_nan()
+    :below_range => x < first.temperature
+    :above_range => x > last.temperature
+    :in_range(found) => first.temperature <= x <= last.temperature
+      and every i in 0..blend.size(curve) {
+        (x < blend.point(curve, i).temperature or found >= blend.point(curve, i).pressure)
+          and (x > blend.point(curve, i).temperature or found <= blend.point(curve, i).pressure)
+      }
+  }
 
   chart = blend.chart(curve)
   if covers(chart.pressures, x) {

@@ -1,4 +1,5 @@
-// Rules that compare several calls. They use only what a caller can see of a table.
+// Rules that compare several calls. They use only what a caller can see of a table, along with one
+// formula on plain numbers that an importer can spell out: `fraction_of`.
 
 part of saturation
 

@@ -134,7 +134,10 @@ proof fn lines_keep_order(a: ExactLine, b: ExactLine, x: Int) {
 
   // The lines are in order at both ends of the overlap, so they're in order between.
   prove if b.x0 <= a.x0 { gap(a, b, a.x0) >= 0 } else { gap(a, b, b.x0) >= 0 }
-  prove if a.x1 <= b.x1 { gap(a, b, a.x1) >= 0 } else { gap(a, b, b.x1) >= 0 }  // The high end.
+
+  // The prover doesn't need this step for the high end, but a reader does. This comment is what
+  // keeps `stet prove --prune` from removing it.
+  prove if a.x1 <= b.x1 { gap(a, b, a.x1) >= 0 } else { gap(a, b, b.x1) >= 0 }
   gap_is_straight(a, b, max(a.x0, b.x0), x, min(a.x1, b.x1))
   rounding_down_keeps_gap(a, b, x)
 }

@@ -17,24 +17,6 @@ spec fn fraction_of(low: F32, high: F32, x: F32) -> F32 { (x - low) / (high - lo
 spec fn is_halfway(low: F64, middle: F64, high: F64) -> Bool {
   (middle - (low + high) / 2.0).abs() <= 1e-7 * (low.abs() + high.abs()) + 1e-13
 }
-
-pub proof fn curve_is_read_between_points(blend: Blend, curve: Curve, x: F32) {
-  claim if blend.temperature_at(curve, x) is :in_range(found) {
-    every i in 0..blend.size(curve) {
-      (x < blend.point(curve, i).pressure or found >= blend.point(curve, i).temperature)
-        and (x > blend.point(curve, i).pressure or found <= blend.point(curve, i).temperature)
-    }
-  }
-
-  claim if blend.pressure_at(curve, x) is :in_range(found) {
-    every i in 0..blend.size(curve) {
-      (x < blend.point(curve, i).temperature or found >= blend.point(curve, i).pressure)
-        and (x > blend.point(curve, i).temperature or found <= blend.point(curve, i).pressure)
-    }
-  }
-
-  saturation.curve_is_read_between_points(blend, curve, x)
-}
 END
 
 python3 - "$package" >> src/main.stet <<'END'
@@ -45,8 +27,6 @@ import sys
 for file in sorted(pathlib.Path(sys.argv[1]).glob("*laws.stet")):
     laws = re.findall(r"^pub proof fn (\w+)\((.*?)\) \{\n(.*?)\n\}$", file.read_text(), re.S | re.M)
     for name, parameters, body in laws:
-        if name == "curve_is_read_between_points":
-            continue
         clauses = [text for text in body.split("\n\n") if re.match(r"  (require|spec|claim) ", text)]
         arguments = ", ".join(re.findall(r"(\w+):", parameters))
         print(f"\npub proof fn {name}({parameters}) {{")
