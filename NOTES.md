@@ -26,7 +26,6 @@ A chart is a table or a blend, whether it was built or shifted. A rule about a t
 - A point that rounds to -0 is kept so, and a table's lookup may then give -0. A blend's curves and its mean temperature give 0 there.
 - A shift by 0 turns a held pressure of -0 into 0.
 - A value fits if it rounds to a finite half. So 65,519 is held as 65,504, and 65,520 is refused, whether it's supplied or is a shift's sum.
-- A list with too few points is refused for that alone, whatever its values are.
 - A point that doesn't fit in half precision is named for that alone. It isn't compared with its neighbors, nor they with each other.
 - Neighbors are named as merged only if they rise before rounding, as supplied or as a shift's F32 sums. Otherwise they're named as not rising, even if they round to the same half.
 - Merged pairs never make a run in a message, and a flaw in one quantity doesn't end a run in the other.
