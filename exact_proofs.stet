@@ -89,7 +89,9 @@ spec fn is_whole_if_finite(bits: Int) -> Bool {
 }
 
 proof fn row_is_whole(high_byte: u8) {
-  claim row_has(is_whole_if_finite, high_byte) by { cases high_byte }
+  claim row_has(is_whole_if_finite, high_byte) by {
+    cases high_byte  // This tries each row in turn. The comment keeps it from being pruned.
+  }
 }
 
 proof fn pattern_is_whole(bits: Int) {

@@ -69,7 +69,9 @@ spec fn is_ranked(bits: Int) -> Bool {
 }
 
 proof fn row_is_ranked(high_byte: u8) {
-  claim row_has(is_ranked, high_byte) by { cases high_byte }
+  claim row_has(is_ranked, high_byte) by {
+    cases high_byte  // This tries each row in turn. The comment keeps it from being pruned.
+  }
 }
 
 proof fn pattern_is_ranked(bits: Int) {
@@ -87,7 +89,9 @@ spec fn is_spaced(bits: Int) -> Bool {
 }
 
 proof fn row_is_spaced(high_byte: u8) {
-  claim row_has(is_spaced, high_byte) by { cases high_byte }
+  claim row_has(is_spaced, high_byte) by {
+    cases high_byte  // This tries each row in turn. The comment keeps it from being pruned.
+  }
 }
 
 proof fn pattern_is_spaced(bits: Int) {
@@ -132,7 +136,9 @@ spec fn is_kept(bits: Int) -> Bool {
 }
 
 proof fn row_is_kept(high_byte: u8) {
-  claim row_has(is_kept, high_byte) by { cases high_byte }
+  claim row_has(is_kept, high_byte) by {
+    cases high_byte  // This tries each row in turn. The comment keeps it from being pruned.
+  }
 }
 
 proof fn pattern_is_kept(bits: Int) {
